@@ -1,0 +1,138 @@
+// The lower convex hull: the line stretched beneath formation energies plotted against proportion.
+//
+// A point keeps its whole cell's atoms and energy, and points are compared by cross-multiplying.
+// So nothing is rounded before a verdict, and a point that's exactly on the line is found there.
+import ./formula { Formula }
+
+part proofs/hull
+
+// In nano-electronvolts. The range keeps a product with two atom counts inside an i128.
+pub type CellEnergy = i128 where -max_cell_energy <= it <= max_cell_energy
+const max_cell_energy: i128 = 4_000_000_000_000_000_000_000_000
+
+pub data Point { cell: Formula, energy: CellEnergy }
+
+// A straight part of the hull, given by the indexes of the points at its ends.
+pub data Edge { left: Size, right: Size }
+
+pub type Place = on_line | above(Edge)
+
+// Is positive if `right` has a larger share of the partner metal than `left`, and 0 if the same.
+pub fn span(left: Point, right: Point) -> Int {
+  left.cell.platinum * right.cell.partner - left.cell.partner * right.cell.platinum
+}
+
+// `span(left, right)` cells of `point` have the same atoms as `span(point, right)` cells of `left`
+// and `span(left, point)` cells of `right`. Returns how much more energy they have than that
+// mixture, which is positive if `point` is above the straight line through the other two.
+pub fn excess(point: Point, left: Point, right: Point) -> i128 {
+  point.energy * span(left, right)
+    - left.energy * span(point, right)
+    - right.energy * span(left, point)
+}
+
+// Says where each point is. They have to be in order, from the richest in platinum.
+pub fn places(points: [Point]) -> List<Place> {
+  require points.size > 0, every i in 1..points.size { span(points[i - 1], points[i]) > 0 }
+  claim result.size == points.size
+
+  // A point on the line can't lower its energy by separating into any two others.
+  claim every i in 0..points.size {
+    if result[i] is :on_line { is_unbeaten(points, i) }
+  }
+
+  // Any other point can, into two that are on the line and have no point beneath their edge.
+  claim every i in 0..points.size {
+    if result[i] is :above(edge) {
+      is_over(points, i, edge) and result[edge.left] is :on_line and result[edge.right] is :on_line
+    }
+  }
+
+  var placed: List<Place> = [:on_line]
+  on_line = vertices(points)
+  for v in 1..on_line.size {
+    invariant placed.size == on_line[v - 1] + 1 and placed[placed.size - 1] is :on_line
+    invariant every i in 0..placed.size {
+      if placed[i] is :on_line { is_unbeaten(points, i) }
+    }
+
+    invariant every i in 0..placed.size {
+      if placed[i] is :above(below) {
+        is_over(points, i, below)
+          and below.right < placed.size
+          and placed[below.left] is :on_line
+          and placed[below.right] is :on_line
+      }
+    }
+
+    edge = Edge { left: on_line[v - 1], right: on_line[v] }
+    placed.append(places_along(points, edge))
+  }
+
+  placed
+}
+
+pub spec fn is_unbeaten(points: [Point], at: Int) -> Bool {
+  every left in 0..at {
+    every right in at + 1..points.size { excess(points[at], points[left], points[right]) <= 0 }
+  }
+}
+
+pub spec fn is_over(points: [Point], at: Int, edge: Edge) -> Bool {
+  edge.left < at < edge.right < points.size
+    and excess(points[at], points[edge.left], points[edge.right]) > 0
+    and is_beneath(points, edge.left, edge.right, points.size)
+}
+
+// Whether none of the first `count` points is below the straight line through `left` and `right`.
+spec fn is_beneath(points: [Point], left: Int, right: Int, count: Int) -> Bool {
+  every i in 0..count { excess(points[i], points[left], points[right]) >= 0 }
+}
+
+// Places the points after the edge's left end, up to and including its right end.
+fn places_along(points: [Point], edge: Edge) -> List<Place> {
+  proved require is_in_order(points), edge.left < edge.right < points.size
+  proved require is_beneath(points, edge.left, edge.right, points.size)
+  claim result.size == edge.right - edge.left and result[result.size - 1] is :on_line
+  claim every i in 0..result.size { is_placed(points, edge.left + 1 + i, edge, result[i]) }
+
+  var placed = List<Place>()
+  for at in edge.left + 1..edge.right + 1 {
+    invariant placed.size == at - edge.left - 1
+    invariant every i in 0..placed.size { is_placed(points, edge.left + 1 + i, edge, placed[i]) }
+
+    if excess(points[at], points[edge.left], points[edge.right]) > 0 {
+      placed.push(:above(edge))
+    } else {
+      proof on_edge_is_unbeaten(points, edge, at)
+      placed.push(:on_line)
+    }
+  }
+
+  placed
+}
+
+// Returns the indexes of the points where the hull's edges meet, by Andrew's monotone chain.
+fn vertices(points: [Point]) -> List<Size> {
+  proved require points.size > 0, is_in_order(points)
+  claim is_chain(points, result, points.size) and result[result.size - 1] == points.size - 1
+
+  var chain: List<Size> = [0]
+  for next in 1..points.size {
+    invariant is_chain(points, chain, next) and chain[chain.size - 1] == next - 1
+
+    while chain.size > 1
+        and excess(points[next], points[chain[chain.size - 2]], points[chain[chain.size - 1]]) < 0 {
+      invariant is_chain(points, chain, next)
+        and is_clear_between(points, chain[chain.size - 1], next)
+
+      proof dropping_keeps_clear(points, chain[chain.size - 2], chain[chain.size - 1], next)
+      _ = chain.pop()
+    }
+
+    proof chain_grows(points, chain, next)
+    chain.push(next)
+  }
+
+  chain
+}

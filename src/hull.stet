@@ -31,6 +31,53 @@ pub fn excess(point: Point, left: Point, right: Point) -> i128 {
     - right.energy * span(left, point)
 }
 
+// What `excess` means to a metallurgist: however some cells of `point` separate into cells of the
+// other two, with every atom kept, it's positive exactly when that releases energy.
+pub proof fn excess_is_energy_released(
+  point: Point,
+  left: Point,
+  right: Point,
+  cells: Int,
+  left_cells: Int,
+  right_cells: Int,
+) {
+  require span(left, right) > 0, cells > 0
+  require cells * point.cell.platinum
+    == left_cells * left.cell.platinum + right_cells * right.cell.platinum
+  require cells * point.cell.partner
+    == left_cells * left.cell.partner + right_cells * right.cell.partner
+  claim (excess(point, left, right) > 0)
+    == (cells * point.energy > left_cells * left.energy + right_cells * right.energy)
+
+  excess_scales(point, left, right, cells, left_cells, right_cells)
+  product_sign(cells, excess(point, left, right))
+  product_sign(
+    span(left, right),
+    cells * point.energy - left_cells * left.energy - right_cells * right.energy,
+  )
+}
+
+// Returns the height of `point` above the line through the other two, in nano-electronvolts per
+// atom. It's rounded up, so that a point that's above the line never has a distance of 0.
+pub fn distance(point: Point, left: Point, right: Point) -> i128 {
+  require span(left, right) > 0
+  spec atoms = span(left, right) * point.cell.atoms()
+  claim (result - 1) * atoms < excess(point, left, right) <= result * atoms
+
+  -(-excess(point, left, right)).floor_div(span(left, right) * point.cell.atoms())
+}
+
+pub type Percent = Decimal(1)
+
+// The lever rule: the share of `point`'s atoms that end up in `left` when it separates.
+pub fn left_share(point: Point, left: Point, right: Point) -> Percent {
+  require span(left, point) > 0, span(point, right) > 0
+
+  left_atoms = span(point, right) * left.cell.atoms()
+  all_atoms = span(left, right) * point.cell.atoms()
+  Percent(100).mul_div(left_atoms, all_atoms, :half_even) else panic("a share is at most the whole")
+}
+
 // Says where each point is. They have to be in order, from the richest in platinum.
 pub fn places(points: [Point]) -> List<Place> {
   require points.size > 0, every i in 1..points.size { span(points[i - 1], points[i]) > 0 }

@@ -31,3 +31,18 @@ test "the largest cells and energies don't overflow" {
   ]
   expect (places(points)[1] is :on_line) == (energy < 0)
 }
+
+test "Pt3Al beside PtAl separates half and half, whatever the cells' sizes" {
+  scale = each(1, 2, 1000)
+  alloy = point(3 * scale, scale, -20 * scale)
+  expect distance(alloy, point(4, 0, 0), point(3, 3, -300)) == 20
+  expect left_share(alloy, point(4, 0, 0), point(3, 3, -300)) == 50
+}
+
+test "the nearer product gets more of the atoms" {
+  expect left_share(point(2, 1, 1), point(1, 0, 0), point(0, 1, 0)) == 66.7
+}
+
+test "a point that's barely above the line has a distance" {
+  expect distance(point(999, 1, 1), point(1, 0, 0), point(0, 1, 0)) == 1
+}

@@ -34,6 +34,34 @@ proof fn heights_blend(point: Point, a: Point, b: Point, c: Point, d: Point) {
       + span(c, d) * excess(point, a, b)
 }
 
+proof fn excess_scales(
+  point: Point,
+  left: Point,
+  right: Point,
+  cells: Int,
+  left_cells: Int,
+  right_cells: Int,
+) {
+  require cells * point.cell.platinum
+    == left_cells * left.cell.platinum + right_cells * right.cell.platinum
+  require cells * point.cell.partner
+    == left_cells * left.cell.partner + right_cells * right.cell.partner
+  claim cells * excess(point, left, right)
+    == span(left, right)
+      * (cells * point.energy - left_cells * left.energy - right_cells * right.energy)
+
+  multiply_both_sides(
+    cells * point.cell.platinum,
+    left_cells * left.cell.platinum + right_cells * right.cell.platinum,
+    right.energy * left.cell.partner - left.energy * right.cell.partner,
+  )
+  multiply_both_sides(
+    cells * point.cell.partner,
+    left_cells * left.cell.partner + right_cells * right.cell.partner,
+    left.energy * right.cell.platinum - right.energy * left.cell.platinum,
+  )
+}
+
 proof fn order_is_transitive(a: Point, b: Point, c: Point) {
   require span(a, b) > 0, span(b, c) > 0
   claim span(a, c) > 0

@@ -15,6 +15,8 @@ pub table Problem | message: Str {
 
 pub fn Formula.atoms(self) -> Int { @platinum + @partner }
 
+pub fn Formula.is_alloy(self) -> Bool { @platinum > 0 and @partner > 0 }
+
 // Returns the composition, which is the smallest formula with the same ratio.
 pub fn Formula.reduced(self) -> Formula {
   claim same_ratio(result, self)

@@ -1,0 +1,51 @@
+const good = `{"id": "b-1", "formula": "Al2Pt6", "method": "PBE", "energy": -49.25}`
+
+fn listing_of(entries: [Str]) -> Listing {
+  var listing = Listing.new(:b, "Al")
+  listing.add_page(
+    4,
+    json.decode<Page>(`{"pages": 9, "total": 99, "entries": [` + entries.join(",") + `]}`),
+  )
+  listing
+}
+
+test "an entry keeps its cell, and its method names its database" {
+  listing = listing_of([good])
+  cell = formula.Formula { platinum: 6, partner: 2 }
+  expected = Entry.new("b-1", Method { database: :b, name: "PBE" }, cell, -49_250_000_000)
+  expect listing.entries == [expected] and listing.gaps.is_empty()
+}
+
+test "a bad entry is a gap, and the rest of its page is kept" {
+  bad = each(
+    "null",
+    good.replace("-49.25", "null"),
+    good.replace("-49.25", `"NaN"`),
+    good.replace("-49.25", "1e999"),
+    good.replace("-49.25", "-1000000001"),
+    good.replace("Al2Pt6", "Al0.25Pt0.75"),
+    good.replace("PBE", " "),
+    good.replace(`"method"`, `"functional"`),
+  )
+  listing = listing_of([bad, good])
+  expect listing.entries.size == 1 and listing.received() == 2
+  expect listing.gaps is [gap] and gap.starts_with("page 4, entry 1: ")
+}
+
+test "an entry with a third element is left out, and isn't a gap" {
+  listing = listing_of([good.replace("Al2Pt6", "AlNiPt2")])
+  expect listing.entries.is_empty() and listing.gaps.is_empty() and listing.received() == 1
+}
+
+test "a repeat counts once, but one id may have several methods" {
+  stamped = good.replace(`"id"`, `"served_at": 5, "id"`)
+  listing = listing_of([good, stamped, good.replace("PBE", "SCAN")])
+  expect listing.entries.map(entry => entry.method.name) == ["PBE", "SCAN"]
+  expect listing.received() == 2
+}
+
+test raw_energy {
+  -6.0564518299999995 => -6_056_451_830
+  1e9                 => 1_000_000_000_000_000_000
+  1e-12               => 0
+}

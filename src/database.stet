@@ -1,0 +1,78 @@
+// Pages through a database over HTTP. README.md describes the API.
+import web
+import ./formation { Database }
+import ./listing { Listing, Page }
+
+// A database that has gone down or is stuck on one page may still have thousands to ask for.
+const max_bad_pages_in_a_row = 3
+
+pub type Client { database: Database, api: web.Client }
+
+pub fn Client.new(database: Database, url: Url) -> Client {
+  retry = web.Retry { max_attempts: 3, statuses: [429, 500, 502, 503, 504], first_delay: 500ms }
+  Client { database, api: web.Client { site: web.site(url), timeout: 30s, retry } }
+}
+
+// Reads as much as it can of what the database has for platinum and `partner`.
+pub fn Client.read_pair(self, partner: Str) -> Listing {
+  // A page that fails leaves a gap, and so does stopping short of the last page.
+  claim if Client.fetch failed _ { not result.gaps.is_empty() }
+  claim if result.gaps.is_empty() {
+    every Client.fetch(_, _, _) returned page { Client.fetch.calls.size >= page.pages }
+  }
+
+  claim before Client.fetch(_, metal, number) {
+    metal == partner and number == Client.fetch.calls.size + 1
+  }
+
+  var listed = Listing.new(@database, partner)
+  first = @fetch(partner, 1) catch e {
+    listed.add_gap("page 1 and any after it: {e.operator_message()}")
+    return listed
+  }
+
+  listed.add_page(1, first)
+
+  var last_good_page = 1
+  for number in 2..=first.pages {
+    invariant Client.fetch.calls.size == number - 1
+    invariant if listed.gaps.is_empty() {
+      every Client.fetch(_, _, _) returned earlier { earlier.pages == first.pages }
+    }
+
+    if number - last_good_page > max_bad_pages_in_a_row {
+      listed.add_gap(
+        "page {number} onward, of {first.pages}: not asked for after {max_bad_pages_in_a_row} bad pages in a row"
+      )
+      break
+    }
+
+    page = @fetch(partner, number) catch e {
+      listed.add_gap("page {number}: {e.operator_message()}")
+      continue
+    }
+
+    received_before = listed.received()
+    listed.add_page(number, page)
+    if listed.received() == received_before {
+      listed.add_gap("page {number}: it has no new entries")
+      continue
+    }
+
+    last_good_page = number
+    if page.pages != first.pages or page.total != first.total {
+      listed.add_gap("page {number}: the listing has changed since page 1")
+    }
+  }
+
+  // Entries can move between pages while those are read, and so be missed with no error.
+  if listed.gaps.is_empty() and listed.received() != first.total {
+    listed.add_gap("the listing's total is {first.total}, but its pages held {listed.received()}")
+  }
+
+  listed
+}
+
+fn Client.fetch(self, partner: Str, number: Int) -> Page {
+  @api.get_json<Page>("/entries?elements=Pt,{partner}&page={number}")
+}

@@ -1,0 +1,58 @@
+// A page that has one entry for each of `ids`.
+fn page_of(pages: Int, total: Int, ids: [Int]) -> web.SendResult {
+  entries = ids.map(id => `{"formula": "Pt", "method": "PBE", "energy": -6, "id": ` + "\"{id}\"}")
+  web.reply(200, "\{\"pages\": {pages}, \"total\": {total}, \"entries\": [{entries.join(",")}]}")
+}
+
+// Reads a listing that takes exactly these replies, and returns its ids and gaps.
+fn read_from(replies: [web.SendResult]) -> (Text, List<Text>) {
+  var http = web.FakeHttp { replies }
+  listed = with Http = edit http { Client.new(:a, "https://alloys.example").read_pair("Al") }
+  expect http.sent.size == replies.size
+  (listed.entries.map(entry => entry.id).join(" "), listed.gaps)
+}
+
+test "every page is read" {
+  expect read_from([page_of(3, 4, [1, 2]), page_of(3, 4, [3]), page_of(3, 4, [4])])
+    == ("1 2 3 4", [])
+}
+
+test "an empty listing has no gap" { expect read_from([page_of(each(0, 1), 0, [])]) == ("", []) }
+
+test "a page that comes at the third try isn't a gap" {
+  expect read_from([web.reply(500), web.reply(429), page_of(1, 1, [1])]) == ("1", [])
+}
+
+test "the pages after an unreadable one are still read" {
+  bad = each(web.reply(404), web.reply(200, "<html>"), web.reply(200, `{"pages": 3, "total": 3}`))
+  (ids, gaps) = read_from([page_of(3, 3, [1]), bad, page_of(3, 3, [3])])
+  expect ids == "1 3"
+  expect gaps is [gap] and gap.starts_with("page 2: ")
+}
+
+test "a missing first page isn't taken for an empty listing" {
+  expect read_from([web.reply(404)]).1 is [gap] and gap.starts_with("page 1 and any after it: ")
+}
+
+test "a database that's stuck on one page is given up on" {
+  (ids, gaps) = read_from(List.filled(4, page_of(1_000_000, 1_000_000, [1])))
+  expect ids == "1" and gaps.size == 4
+  expect gaps[3] == "page 5 onward, of 1000000: not asked for after 3 bad pages in a row"
+}
+
+test "a good page restarts the count of bad ones" {
+  bad = web.reply(404)
+  (ids, gaps) =
+    read_from([page_of(7, 7, [1]), bad, bad, page_of(7, 7, [4]), bad, bad, page_of(7, 7, [7])])
+  expect ids == "1 4 7" and gaps.size == 4
+}
+
+test "a listing that changes while it's read has a gap" {
+  expect read_from([page_of(2, 4, [1, 2]), page_of(2, 3, [4])])
+    == ("1 2 4", ["page 2: the listing has changed since page 1"])
+}
+
+test "an entry that slips between pages is noticed" {
+  expect read_from([page_of(2, 4, [1, 2]), page_of(2, 4, [2, 4])])
+    == ("1 2 4", ["the listing's total is 4, but its pages held 3"])
+}

@@ -1,0 +1,47 @@
+// Sample data for the tests of several modules.
+import json { Json }
+import ./formation { Database }
+import ./listing { Listing }
+
+// A method, a formula and a raw energy in eV.
+pub type Row = (Text, Text, F64)
+
+data Record { id: Text, method: Text, formula: Text, energy: F64 }
+data Page is Json { pages: Int, total: Int, entries: List<Record> }
+
+// One page of a listing. A row's id is its position, counting from 1.
+pub fn page_json(rows: [Row], number: Int, page_size: Int) -> Text {
+  var entries = List<Record>()
+  for i, (method, formula, energy) in rows {
+    if i / page_size + 1 == number {
+      entries.push(Record { id: "e{i + 1}", method, formula, energy })
+    }
+  }
+
+  json.encode(Page { pages: rows.size.ceil_div(page_size), total: rows.size, entries })
+}
+
+pub fn listing_of(database: Database, rows: [Row]) -> Listing {
+  var listed = Listing.new(database, "Al")
+  listed.add_page(1, json.decode<listing.Page>(page_json(rows, 1, rows.size + 1)))
+  listed
+}
+
+// These energies are made up. The formation energies, in meV per atom, were worked out by hand.
+pub const rows_a: List<Row> = [
+  ("PBE", "Pt", -6.0),
+  ("PBE", "Al4", -16.0),
+  ("PBE", "Pt3Al", -24.8),   // -700
+  ("PBE", "PtAl", -12.0),    // -1000
+  ("PBE", "Pt2Al", -18.37),  // -790
+  ("PBE", "PtAl3", -19.6),   // -400
+]
+
+pub const rows_b: List<Row> = [
+  ("SCAN", "Pt", -50.0),
+  ("SCAN", "Al", -7.0),
+  ("SCAN", "Al2 Pt6", -319.52),  // -690
+  ("SCAN", "Al Pt", -58.92),     // -960
+  ("SCAN", "Al4 Pt8", -437.42),  // -785
+  ("HSE", "Al2 Pt", -20.0),
+]

@@ -1,0 +1,139 @@
+// Writes a survey for people to read. Text from a database only gets in through `format_table` or
+// `replace_control_chars`, so it can't forge a line or control the terminal.
+import printf
+import unicode
+import ./disagreement { Disagreement }
+import ./formula { Formula }
+import ./hull { Percent }
+import ./stability { Product, Verdict }
+import ./survey { Survey }
+
+type Millielectronvolts = Decimal(1)
+
+pub fn text(found: Survey) -> Text {
+  sections = [heading(found), verdicts(found), disagreements(found), unmeasured(found), gaps(found)]
+  sections.filter(section => not section.is_empty()).join("\n")
+}
+
+fn heading(found: Survey) -> Text {
+  stable = found.verdicts.filter(verdict => verdict.is_stable())
+  names = stable.map(verdict => verdict.composition().name(found.partner))
+  summary: Text = if found.verdicts.is_empty() {
+    "no alloy could be measured"
+  } else if stable.is_empty() {
+    "only the pure metals are stable"
+  } else {
+    "stable at {names.join(", ")}"
+  }
+
+  "Pt-{found.partner}: {marked(summary, found)}\n"
+}
+
+fn marked(finding: Str, found: Survey) -> Text {
+  if found.is_provisional() { "{finding} (provisional)" } else { finding }
+}
+
+fn verdict_text(verdict: Verdict, found: Survey) -> Text {
+  marked(if verdict.is_stable() { "stable" } else { "unstable" }, found)
+}
+
+fn verdicts(found: Survey) -> Text {
+  if found.verdicts.is_empty() { return "" }
+
+  var rows: List<List<Text>> = [
+    ["Alloy", "% Pt", "Formation", "Above line", "Verdict", "Separates into", "Lowest entry"],
+  ]
+  for verdict in found.verdicts {
+    rows.push([
+      verdict.composition().name(found.partner),
+      "{platinum_share(verdict.composition())}",
+      energy_text(verdict.lowest.energy_per_atom()),
+      distance_text(verdict),
+      verdict_text(verdict, found),
+      products_text(verdict, found.partner),
+      source_text(verdict),
+    ])
+  }
+
+  unicode.format_table(rows, [:left, :right, :right, :right])
+    + "Energies are in meV per atom, and percentages are of atoms.\n"
+}
+
+fn disagreements(found: Survey) -> Text {
+  if found.disagreements.is_empty() { return "" }
+
+  var rows: List<List<Text>> = [
+    ["Alloy", "Differs in", "Formation", "Above line", "Verdict", "Lowest entry"],
+  ]
+  for disputed in found.disagreements {
+    subject = subject_text(disputed)
+    for own in disputed.by_method {
+      rows.push([
+        own.composition().name(found.partner),
+        subject,
+        energy_text(own.lowest.energy_per_atom()),
+        distance_text(own),
+        verdict_text(own, found),
+        source_text(own),
+      ])
+    }
+  }
+
+  "Disagreements, with what each method finds by itself:\n"
+    + unicode.format_table(rows, [:left, :left, :right, :right])
+}
+
+fn unmeasured(found: Survey) -> Text {
+  if found.unmeasured.is_empty() { return "" }
+
+  var rows = List<List<Text>>()
+  for entry in found.unmeasured {
+    rows.push([entry.cell.reduced().name(found.partner), "{entry.method.label()} {entry.id}"])
+  }
+
+  "Not measured, since a pure metal wasn't found by the same method:\n"
+    + unicode.format_table(rows, [])
+}
+
+fn gaps(found: Survey) -> Text {
+  if found.gaps.is_empty() { return "" }
+  "Couldn't be read:\n" + found.gaps.map(gap => "{printf.replace_control_chars(gap)}\n").join("")
+}
+
+fn subject_text(disputed: Disagreement) -> Text {
+  if disputed.is_about_stability() {
+    "verdict"
+  } else {
+    "energy, by {energy_text(disputed.spread())}"
+  }
+}
+
+fn source_text(verdict: Verdict) -> Text { "{verdict.lowest.method.label()} {verdict.lowest.id}" }
+
+fn platinum_share(composition: Formula) -> Percent {
+  Percent.from_ratio(100 * composition.platinum, composition.atoms(), :half_even)
+    else panic("a share is at most the whole")
+}
+
+fn products_text(verdict: Verdict, partner: Str) -> Text {
+  separation = verdict.separation else return ""
+  "{product_text(separation.left, partner)} + {product_text(separation.right, partner)}"
+}
+
+fn product_text(product: Product, partner: Str) -> Text {
+  "{product.share}% {product.composition.name(partner)}"
+}
+
+// Only a stable alloy is shown at 0.0.
+fn distance_text(verdict: Verdict) -> Text {
+  separation = verdict.separation else return "0.0"
+  distance = millielectronvolts(separation.distance)
+  if distance == 0 { "<0.1" } else { "{distance}" }
+}
+
+fn energy_text(nanoelectronvolts: i128) -> Text { "{millielectronvolts(nanoelectronvolts)}" }
+
+fn millielectronvolts(nanoelectronvolts: i128) -> Millielectronvolts {
+  Millielectronvolts.from_ratio(Int(nanoelectronvolts), 1_000_000, :half_even)
+    else panic("the quotient is smaller than the energy")
+}

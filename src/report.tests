@@ -1,0 +1,63 @@
+import ./samples { Row, listing_of, rows_a, rows_b }
+
+const pure_metals: List<Row> = [("PBE", "Pt", -6.0), ("PBE", "Al", -4.0)]
+
+fn report_of(a: [Row], b: [Row] = []) -> Text {
+  text(survey.combine("Al", listing_of(:a, a), listing_of(:b, b), 25_000_000))
+}
+
+test "the sample's report" {
+  expect report_of(rows_a, rows_b) == """
+    Pt-Al: stable at Pt3Al, PtAl
+
+    Alloy  % Pt  Formation  Above line  Verdict   Separates into            Lowest entry
+    Pt3Al  75.0     -700.0         0.0  stable                              A/PBE e3
+    Pt2Al  66.7     -790.0        10.0  unstable  66.7% Pt3Al + 33.3% PtAl  A/PBE e5
+    PtAl   50.0    -1000.0         0.0  stable                              A/PBE e4
+    PtAl3  25.0     -400.0       100.0  unstable  50.0% PtAl + 50.0% Al     A/PBE e6
+    Energies are in meV per atom, and percentages are of atoms.
+
+    Disagreements, with what each method finds by itself:
+    Alloy  Differs in       Formation  Above line  Verdict   Lowest entry
+    Pt2Al  verdict             -790.0        10.0  unstable  A/PBE e5
+    Pt2Al  verdict             -785.0         0.0  stable    B/SCAN e5
+    PtAl   energy, by 40.0    -1000.0         0.0  stable    A/PBE e4
+    PtAl   energy, by 40.0     -960.0         0.0  stable    B/SCAN e4
+
+    Not measured, since a pure metal wasn't found by the same method:
+    PtAl2  B/HSE e6
+
+    """
+}
+
+test "having no alloys isn't reported as having no stable ones" {
+  expect report_of([]) == "Pt-Al: no alloy could be measured\n"
+  expect report_of(pure_metals) == "Pt-Al: no alloy could be measured\n"
+}
+
+test "an alloy that's barely unstable isn't shown as on the line" {
+  written = report_of(pure_metals + [("PBE", "PtAl", -9.999999)])
+  expect written.starts_with("Pt-Al: only the pure metals are stable\n")
+  expect written.contains(" <0.1  unstable  50.0% Pt + 50.0% Al")
+}
+
+test "after a gap, every line with a verdict is marked" {
+  written = report_of(rows_a, rows_b + [("SCAN", "Pt?", -1.0)])
+  findings = written.lines().filter(line => line.contains("stable"))
+  expect findings.size == 9 and findings.all(line => line.contains("(provisional)"))
+  expect written.contains("Couldn't be read:\ndatabase B, page 1, entry 7: the formula isn't")
+}
+
+test "a database's text can't add a line or an escape" {
+  plain = rows_a + [("HSE", "PtAl", -1.0)]
+  hostile = report_of(plain.map(row => ("{row.0}\n\u{1b}[2J", row.1, row.2)))
+  expect hostile.lines().size == report_of(plain).lines().size and not hostile.contains("\u{1b}")
+}
+
+test "the widest energies that are accepted can be shown" {
+  high: List<Row> = [("PBE", "Pt", -1e9), ("PBE", "Al", -1e9), ("PBE", "Pt1000000Al999999", 1e9)]
+  low: List<Row> = [("PBE", "Pt", 1e9), ("PBE", "Al", 1e9), ("PBE", "Pt1000000Al1000000", -1e9)]
+  expect report_of(high, low).contains(" 2000000499999.8  unstable")
+  widest = report_of(high + [("PBE", "Pt2Al", 1e9)], low + [("PBE", "PtAl", -1e9)])
+  expect widest.contains(" 2333333333333.3  unstable")
+}

@@ -1,0 +1,133 @@
+#!/usr/bin/env python3
+# Runs the built program, $PROGRAM, against two databases served on $PORT. It checks the report
+# against exact fractions, and then tries listings far larger than any real one.
+import http.server
+import json
+import os
+import random
+import re
+import subprocess
+import threading
+import urllib.parse
+from fractions import Fraction
+
+PAGE_SIZE = 50
+listings = {}  # By database, rows of (method, platinum atoms, aluminium atoms, energy in meV).
+
+
+class Databases(http.server.BaseHTTPRequestHandler):
+    def do_GET(self):
+        url = urllib.parse.urlsplit(self.path)
+        rows = listings[url.path.removeprefix("/").removesuffix("/entries")]
+        start = (int(url.query.removeprefix("elements=Pt,Al&page=")) - 1) * PAGE_SIZE
+        entries = [
+            {"id": f"e{i}", "formula": formula(pt, al), "method": method, "energy": energy / 1000}
+            for i, (method, pt, al, energy) in enumerate(rows[start : start + PAGE_SIZE], start)
+        ]
+        page = {"pages": -(-len(rows) // PAGE_SIZE), "total": len(rows), "entries": entries}
+        body = json.dumps(page).encode()
+        self.send_response(200)
+        self.send_header("Content-Length", str(len(body)))
+        self.end_headers()
+        self.wfile.write(body)
+
+    def log_message(self, *_):
+        pass
+
+
+def formula(pt, al):
+    return "".join(f"{symbol}{n if n > 1 else ''}" for symbol, n in [("Pt", pt), ("Al", al)] if n)
+
+
+def name(share):
+    return formula(share.denominator - share.numerator, share.numerator)
+
+
+def run(a, b):
+    """Returns the cells of the report's verdicts and of its disagreements."""
+    listings.update(a=a, b=b)
+    url = f"http://127.0.0.1:{server.server_port}"
+    env = {**os.environ, "DATABASE_A_URL": f"{url}/a", "DATABASE_B_URL": f"{url}/b"}
+    report = subprocess.check_output([os.environ["PROGRAM"], "Al"], env=env, text=True, timeout=120)
+    verdicts, _, disagreements = report.partition("Disagreements")
+    return [
+        [re.split(" {2,}", line) for line in table.splitlines()[1:] if line.startswith("Pt")]
+        for table in (verdicts, disagreements)
+    ]
+
+
+def random_rows(rng, method):
+    zero_pt, zero_al = rng.randrange(-60_000, 0), rng.randrange(-9_000, 0)
+    cells = [(1, 0), (3, 0), (0, 2), (0, 7)]
+    cells += [(rng.randint(1, 6), rng.randint(1, 6)) for _ in range(25)]
+    return [
+        (method, pt, al, pt * zero_pt + al * zero_al - 900 * pt * al // (pt + al) + rng.randrange(300))
+        for pt, al in cells
+    ]
+
+
+def formation_energies(rows):
+    """Returns one method's (aluminium share, energy per atom) points."""
+    pure_pt = min(Fraction(energy, pt) for _, pt, al, energy in rows if al == 0)
+    pure_al = min(Fraction(energy, al) for _, pt, al, energy in rows if pt == 0)
+    return [
+        (Fraction(al, pt + al), (energy - pt * pure_pt - al * pure_al) / (pt + al))
+        for _, pt, al, energy in rows
+    ]
+
+
+def findings(points):
+    """Returns each alloy's lowest energy and its height over the lowest chord, by share."""
+    lowest = dict(sorted(points, reverse=True))
+
+    def line(x):
+        return min(
+            lowest[left] + (lowest[right] - lowest[left]) * (x - left) / (right - left)
+            for left in lowest
+            for right in lowest
+            if left <= x < right
+        )
+
+    return {x: (lowest[x], lowest[x] - line(x)) for x in sorted(lowest) if 0 < x < 1}
+
+
+def rounds_to(cell, exact):
+    return abs(Fraction(cell.replace("<0.1", "0")) - exact) < Fraction("0.05001")
+
+
+def check_against_fractions(seed):
+    rng = random.Random(seed)
+    methods = [random_rows(rng, method) for method in ("PBE", "SCAN", "PBE")]
+    verdicts, disagreements = run(methods[0] + methods[1], methods[2])
+
+    points = [formation_energies(rows) for rows in methods]
+    combined = findings(sum(points, []))
+    assert [row[0] for row in verdicts] == [name(x) for x in combined], seed
+    for row, (energy, distance) in zip(verdicts, combined.values()):
+        assert rounds_to(row[2], energy) and rounds_to(row[3], distance), (seed, row)
+        assert row[4] == ("unstable" if distance else "stable"), (seed, row)
+
+    by_method = [findings(own) for own in points]
+    disputed = []
+    for x, (energy, distance) in combined.items():
+        own = [found[x] for found in by_method if x in found]
+        if any(e - energy > 25 or bool(d) != bool(distance) for e, d in own):
+            disputed += [(name(x), "unstable" if d else "stable") for _, d in own]
+    assert [(row[0], row[4]) for row in disagreements] == disputed, seed
+
+
+def check_large_listings(atoms):
+    """A's alloys lie on a parabola, so all are stable. B's are all above its pure metals."""
+    pure = [("PBE", 1, 0, 0), ("PBE", 0, 1, 0)]
+    a = [("PBE", pt, atoms - pt, -pt * (atoms - pt)) for pt in range(1, atoms)]
+    b = [("PBE", pt, atoms - pt, 1) for pt in range(1, atoms)]
+    verdicts, disagreements = run(pure + a, pure + b)
+    assert [row[4] for row in verdicts] == ["stable"] * len(a)
+    assert [row[4] for row in disagreements] == ["stable", "unstable"] * len(a)
+
+
+server = http.server.ThreadingHTTPServer(("127.0.0.1", int(os.environ["PORT"])), Databases)
+threading.Thread(target=server.serve_forever, daemon=True).start()
+for seed in range(30):
+    check_against_fractions(seed)
+check_large_listings(100_000)

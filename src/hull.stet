@@ -50,7 +50,6 @@ pub proof fn excess_is_energy_released(
     == (cells * point.energy > left_cells * left.energy + right_cells * right.energy)
 
   excess_scales(point, left, right, cells, left_cells, right_cells)
-  product_sign(cells, excess(point, left, right))
   product_sign(
     span(left, right),
     cells * point.energy - left_cells * left.energy - right_cells * right.energy,

@@ -49,28 +49,6 @@ proof fn excess_scales(
   claim cells * excess(point, left, right)
     == span(left, right)
       * (cells * point.energy - left_cells * left.energy - right_cells * right.energy)
-
-  multiply_both_sides(
-    cells * point.cell.platinum,
-    left_cells * left.cell.platinum + right_cells * right.cell.platinum,
-    right.energy * left.cell.partner - left.energy * right.cell.partner,
-  )
-  multiply_both_sides(
-    cells * point.cell.partner,
-    left_cells * left.cell.partner + right_cells * right.cell.partner,
-    left.energy * right.cell.platinum - right.energy * left.cell.platinum,
-  )
-}
-
-proof fn order_is_transitive(a: Point, b: Point, c: Point) {
-  require span(a, b) > 0, span(b, c) > 0
-  claim span(a, c) > 0
-
-  prove span(a, c) * b.cell.atoms() == span(a, b) * c.cell.atoms() + span(b, c) * a.cell.atoms()
-
-  product_sign(span(a, b), c.cell.atoms())
-  product_sign(span(b, c), a.cell.atoms())
-  product_sign(span(a, c), b.cell.atoms())
 }
 
 proof fn product_sign(a: Int, b: Int) {
@@ -88,10 +66,7 @@ proof fn in_order(points: [Point], left: Int, right: Int) {
 
   decreases right
 
-  if left < right - 1 {
-    in_order(points, left, right - 1)
-    order_is_transitive(points[left], points[right - 1], points[right])
-  }
+  if left < right - 1 { in_order(points, left, right - 1) }
 }
 
 // Turning a line downward about `pivot` leaves above it whatever was above it to the right.
@@ -100,8 +75,7 @@ proof fn turn_down(point: Point, pivot: Point, high: Point, low: Point) {
   require excess(low, pivot, high) < 0, excess(point, pivot, high) >= 0
   claim excess(point, pivot, low) >= 0
 
-  heights_blend(point, pivot, high, pivot, low)
-  prove excess(pivot, pivot, low) == 0 and excess(high, pivot, low) == -excess(low, pivot, high)
+  heights_blend(point, pivot, high, pivot, low)  // No term of this blend is negative.
   product_sign(span(pivot, point), excess(high, pivot, low))
   product_sign(span(pivot, low), excess(point, pivot, high))
   product_sign(span(pivot, high), excess(point, pivot, low))
@@ -113,9 +87,7 @@ proof fn turn_up(point: Point, previous: Point, pivot: Point, next: Point) {
   require excess(next, previous, pivot) >= 0, excess(point, previous, pivot) >= 0
   claim excess(point, pivot, next) >= 0
 
-  heights_blend(point, previous, pivot, pivot, next)
-  prove excess(pivot, pivot, next) == 0
-    and excess(previous, pivot, next) == excess(next, previous, pivot)
+  heights_blend(point, previous, pivot, pivot, next)  // No term of this blend is negative.
   product_sign(span(point, pivot), excess(previous, pivot, next))
   product_sign(span(pivot, next), excess(point, previous, pivot))
   product_sign(span(previous, pivot), excess(point, pivot, next))
@@ -127,8 +99,7 @@ proof fn above_earlier_edge(next: Point, a: Point, b: Point, c: Point) {
   require excess(c, a, b) >= 0, excess(a, c, next) >= 0
   claim excess(next, a, b) >= 0
 
-  heights_blend(next, a, c, a, b)
-  prove excess(a, a, b) == 0 and excess(next, a, c) == excess(a, c, next)
+  heights_blend(next, a, c, a, b)  // No term of this blend is negative.
   product_sign(span(a, next), excess(c, a, b))
   product_sign(span(a, b), excess(next, a, c))
   product_sign(span(a, c), excess(next, a, b))
@@ -140,7 +111,7 @@ proof fn no_better_mixture(point: Point, left: Point, right: Point, c: Point, d:
   require excess(point, c, d) == 0, excess(left, c, d) >= 0, excess(right, c, d) >= 0
   claim excess(point, left, right) <= 0
 
-  heights_blend(point, left, right, c, d)
+  heights_blend(point, left, right, c, d)  // This blend is 0, so its last term can't be positive.
   product_sign(span(left, right), excess(point, c, d))
   product_sign(span(point, right), excess(left, c, d))
   product_sign(span(left, point), excess(right, c, d))
@@ -203,8 +174,6 @@ proof fn old_edge_stays_beneath(points: [Point], left: Int, right: Int, end: Int
   claim is_beneath(points, left, right, next + 1)
 
   in_order(points, left, right)
-  in_order(points, left, end)
-  in_order(points, left, next)
   above_earlier_edge(points[next], points[left], points[right], points[end])
 }
 

@@ -3,8 +3,12 @@ import ./formation { Method }
 import ./formula { Formula }
 import ./hull { Percent, Point }
 
+part proofs/stability
+
 // An alloy's entry, once it has been measured against its pure metals.
 pub data Calculation { id: Text, method: Method, point: Point } where point.cell.is_alloy()
+
+pub fn Calculation.composition(self) -> Formula { @point.cell.reduced() }
 
 // In nano-electronvolts, rounded down.
 pub fn Calculation.energy_per_atom(self) -> i128 { @point.energy.floor_div(@point.cell.atoms()) }
@@ -21,7 +25,7 @@ pub data Separation { distance: i128, left: Product, right: Product }
 
 pub data Verdict { lowest: Calculation, separation: Separation? }
 
-pub fn Verdict.composition(self) -> Formula { @lowest.point.cell.reduced() }
+pub fn Verdict.composition(self) -> Formula { @lowest.composition() }
 
 pub fn Verdict.is_stable(self) -> Bool { @separation is none }
 
@@ -31,6 +35,9 @@ const pure_partner = Point { cell: Formula { platinum: 0, partner: 1 }, energy: 
 
 // Returns one verdict for each composition, from the richest in platinum.
 pub fn verdicts(calculations: [Calculation]) -> List<Verdict> {
+  claim has_one_for_each_composition(result, calculations)
+  claim every verdict in result { is_lowest(verdict.lowest, calculations) }
+
   alloys = lowest_of_each_composition(calculations)
   var points: List<Point> = [pure_platinum]
   for alloy in alloys { points.push(alloy.point) }
@@ -47,14 +54,58 @@ pub fn verdicts(calculations: [Calculation]) -> List<Verdict> {
   })
 }
 
+pub spec fn has_one_for_each_composition(found: [Verdict], calculations: [Calculation]) -> Bool {
+  found.all_distinct(verdict => verdict.composition()) and every calculation in calculations {
+    any verdict in found { verdict.composition() == calculation.composition() }
+  }
+}
+
+// Whether `lowest` is one of the calculations, and none of its composition is lower per atom.
+pub spec fn is_lowest(lowest: Calculation, calculations: [Calculation]) -> Bool {
+  calculations.has(lowest) and every other in calculations {
+    if other.composition() == lowest.composition() { is_no_higher(lowest.point, other.point) }
+  }
+}
+
+pub spec fn is_no_higher(a: Point, b: Point) -> Bool {
+  a.energy * b.cell.atoms() <= b.energy * a.cell.atoms()
+}
+
 fn lowest_of_each_composition(calculations: [Calculation]) -> List<Calculation> {
+  claim result.all_distinct(alloy => alloy.composition())
+  claim every alloy in result { is_lowest(alloy, calculations) }
+  claim every calculation in calculations {
+    any alloy in result { alloy.composition() == calculation.composition() }
+  }
+
   var by_composition = Map<Formula, Calculation>()
-  for calculation in calculations {
-    edit lowest = by_composition.get_or_insert(calculation.point.cell.reduced(), calculation)
-    if calculation.is_lower(lowest) { lowest = calculation }
+  for at, calculation in calculations {
+    invariant every composition, alloy in by_composition {
+      alloy.composition() == composition and calculations.has(alloy)
+    }
+
+    invariant every i in 0..at {
+      by_composition.get(calculations[i].composition()) is some(alloy)
+        and is_no_higher(alloy.point, calculations[i].point)
+    }
+
+    edit lowest = by_composition.get_or_insert(calculation.composition(), calculation)
+    if calculation.is_lower(lowest) {
+      prove every i in 0..at {
+        if is_no_higher(lowest.point, calculations[i].point) {
+          is_no_higher(calculation.point, calculations[i].point)
+        }
+      } by {
+        no_higher_is_transitive(calculation.point, lowest.point, calculations[i].point)
+      }
+
+      lowest = calculation
+    }
   }
 
   var alloys = by_composition.values()
+  prove alloys.all_distinct(alloy => alloy.composition())
+  prove every alloy in alloys { is_lowest(alloy, calculations) }
   alloys.sort_with((a, b) => hull.span(a.point, b.point) > 0)
   alloys
 }

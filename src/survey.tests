@@ -45,3 +45,16 @@ test "where a method puts its zero of energy changes no finding" (
   expect survey_of(rows_of(a, zero_a), rows_of(b, zero_b))
     == survey_of(rows_of(a, (0, 0)), rows_of(b, (0, 0)))
 }
+
+test "the first entry wins a tie, with database A before B" {
+  rows: List<Row> = [
+    ("PBE", "Pt", -6.0),
+    ("PBE", "Al", -4.0),
+    ("PBE", "Pt2Al2", -22.0),
+    ("PBE", "PtAl", -11.0),
+    ("PBE", "Pt3Al3", -33.0),
+  ]
+  expect survey_of(rows, rows).verdicts is [verdict]
+    and verdict.lowest.id == "e3"
+    and verdict.lowest.method.database == :a
+}

@@ -87,7 +87,13 @@ pub fn places(points: [Point]) -> List<Place> {
     if result[i] is :on_line { is_unbeaten(points, i) }
   }
 
-  // Any other point can, into two that are on the line and have no point beneath their edge.
+  // It's also on a straight line that has no point beneath it, which rules out larger mixtures.
+  claim every i in 1..points.size {
+    if result[i] is :on_line { is_supported(points[i], points) }
+  }
+
+  // Any other point can lower its energy, by separating into two that are on the line and have no
+  // point beneath their edge.
   claim every i in 0..points.size {
     if result[i] is :above(edge) {
       is_over(points, i, edge) and result[edge.left] is :on_line and result[edge.right] is :on_line
@@ -99,7 +105,9 @@ pub fn places(points: [Point]) -> List<Place> {
   for v in 1..on_line.size {
     invariant placed.size == on_line[v - 1] + 1 and placed[placed.size - 1] is :on_line
     invariant every i in 0..placed.size {
-      if placed[i] is :on_line { is_unbeaten(points, i) }
+      if placed[i] is :on_line {
+        is_unbeaten(points, i) and (i == 0 or is_supported(points[i], points))
+      }
     }
 
     invariant every i in 0..placed.size {
@@ -122,6 +130,68 @@ pub spec fn is_unbeaten(points: [Point], at: Int) -> Bool {
   every left in 0..at {
     every right in at + 1..points.size { excess(points[at], points[left], points[right]) <= 0 }
   }
+}
+
+// Whether `point` is on a straight line that has none of `points` beneath it.
+pub spec fn is_supported(point: Point, points: [Point]) -> Bool {
+  any left: Point {
+    any right: Point {
+      is_floor(left, right, points) and excess(point, left, right) == 0
+    }
+  }
+}
+
+// Whether none of `points` is below the straight line from `left` to `right`.
+pub spec fn is_floor(left: Point, right: Point, points: [Point]) -> Bool {
+  span(left, right) > 0 and every point in points { excess(point, left, right) >= 0 }
+}
+
+// Whether `mixture`, which lists each of its cells, has the same atoms as `cells` cells of `point`,
+// and less energy. This is what it means to be unstable, and it uses none of the hull's geometry.
+pub spec fn beats(mixture: [Point], point: Point, cells: Int) -> Bool {
+  mixture.sum(part => part.cell.platinum) == cells * point.cell.platinum
+    and mixture.sum(part => part.cell.partner) == cells * point.cell.partner
+    and mixture.sum(part => part.energy) < cells * point.energy
+}
+
+// Whether no mixture of `points` beats `point`, however many it has and in whatever amounts.
+pub spec fn no_mixture_beats(point: Point, points: [Point]) -> Bool {
+  every mixture: List<Point> {
+    every cells: Int {
+      if every part in mixture { points.has(part) } { not beats(mixture, point, cells) }
+    }
+  }
+}
+
+pub proof fn support_rules_out_mixtures(point: Point, points: [Point]) {
+  require is_supported(point, points)
+  claim no_mixture_beats(point, points)
+
+  prove every left: Point {
+    every right: Point {
+      if is_floor(left, right, points) and excess(point, left, right) == 0 {
+        no_mixture_beats(point, points)
+      }
+    }
+  } by {
+    floor_rules_out_mixtures(point, points, left, right)
+  }
+}
+
+pub proof fn excess_gives_a_better_mixture(
+  point: Point,
+  left: Point,
+  right: Point,
+  points: [Point],
+) {
+  require points.has(left), points.has(right), span(left, point) > 0, span(point, right) > 0
+  require excess(point, left, right) > 0
+  claim not no_mixture_beats(point, points)
+
+  mixture = repeated(left, span(point, right)) + repeated(right, span(left, point))
+  prove mixture.size <= 2_000_000_000_000
+  prove beats(mixture, point, span(left, right))
+  prove every part in mixture { points.has(part) }
 }
 
 pub spec fn is_over(points: [Point], at: Int, edge: Edge) -> Bool {
@@ -151,6 +221,7 @@ fn places_along(points: [Point], edge: Edge) -> List<Place> {
       placed.push(:above(edge))
     } else {
       proof on_edge_is_unbeaten(points, edge, at)
+      proof on_edge_is_supported(points, edge, at)
       placed.push(:on_line)
     }
   }

@@ -20,7 +20,7 @@ spec fn is_clear_between(points: [Point], left: Int, right: Int) -> Bool {
 
 spec fn is_placed(points: [Point], at: Int, edge: Edge, place: Place) -> Bool {
   match place {
-    :on_line => is_unbeaten(points, at)
+    :on_line => is_unbeaten(points, at) and is_supported(points[at], points)
     :above(below) => below == edge and is_over(points, at, edge)
   }
 }
@@ -138,6 +138,106 @@ proof fn on_edge_is_unbeaten(points: [Point], edge: Edge, at: Int) {
       points[edge.right],
     )
   }
+}
+
+proof fn on_edge_is_supported(points: [Point], edge: Edge, at: Int) {
+  require is_in_order(points), edge.left <= at <= edge.right < points.size, edge.left < edge.right
+  require is_beneath(points, edge.left, edge.right, points.size)
+  require excess(points[at], points[edge.left], points[edge.right]) <= 0
+  claim is_supported(points[at], points)
+
+  in_order(points, edge.left, edge.right)
+  prove is_floor(points[edge.left], points[edge.right], points)
+}
+
+// A mixture's excess is the sum of its cells', so it's no more below a floor than they are.
+proof fn mixture_is_above_floor(mixture: [Point], left: Point, right: Point) {
+  require is_floor(left, right, mixture)
+  claim total_excess(
+    mixture.sum(part => part.cell.platinum),
+    mixture.sum(part => part.cell.partner),
+    mixture.sum(part => part.energy),
+    left,
+    right,
+  ) >= 0
+  decreases mixture.size
+
+  if mixture.last() is some(last) {
+    rest = mixture[..mixture.size - 1]
+    mixture_is_above_floor(rest, left, right)
+    excess_adds(
+      rest.sum(part => part.cell.platinum),
+      rest.sum(part => part.cell.partner),
+      rest.sum(part => part.energy),
+      last,
+      left,
+      right,
+    )
+  }
+}
+
+// `excess`, for any amounts of the two metals.
+spec fn total_excess(platinum: Int, partner: Int, energy: Int, left: Point, right: Point) -> Int {
+  energy * span(left, right)
+    - left.energy * (platinum * right.cell.partner - partner * right.cell.platinum)
+    - right.energy * (left.cell.platinum * partner - left.cell.partner * platinum)
+}
+
+proof fn excess_adds(
+  platinum: Int,
+  partner: Int,
+  energy: Int,
+  point: Point,
+  left: Point,
+  right: Point,
+) {
+  claim total_excess(
+    platinum + point.cell.platinum,
+    partner + point.cell.partner,
+    energy + point.energy,
+    left,
+    right,
+  ) == total_excess(platinum, partner, energy, left, right) + excess(point, left, right)
+}
+
+proof fn mixture_is_no_lower(
+  mixture: [Point],
+  point: Point,
+  cells: Int,
+  left: Point,
+  right: Point,
+) {
+  require is_floor(left, right, mixture), excess(point, left, right) == 0
+  claim not beats(mixture, point, cells)
+
+  mixture_is_above_floor(mixture, left, right)
+  energy = mixture.sum(part => part.energy)
+  prove total_excess(cells * point.cell.platinum, cells * point.cell.partner, energy, left, right)
+    == cells * excess(point, left, right) - span(left, right) * (cells * point.energy - energy)
+  product_sign(span(left, right), cells * point.energy - energy)
+}
+
+proof fn floor_rules_out_mixtures(point: Point, points: [Point], left: Point, right: Point) {
+  require is_floor(left, right, points), excess(point, left, right) == 0
+  claim no_mixture_beats(point, points)
+
+  prove every mixture: List<Point> {
+    every cells: Int {
+      if every part in mixture { points.has(part) } { not beats(mixture, point, cells) }
+    }
+  } by {
+    mixture_is_no_lower(mixture, point, cells, left, right)
+  }
+}
+
+spec fn repeated(point: Point, cells: Int) -> [Point] {
+  require cells >= 0
+  claim result.size == cells and every part in result { part == point }
+  claim result.sum(part => part.cell.platinum) == cells * point.cell.platinum
+  claim result.sum(part => part.cell.partner) == cells * point.cell.partner
+  claim result.sum(part => part.energy) == cells * point.energy
+
+  if cells == 0 { [] } else { repeated(point, cells - 1) + [point] }
 }
 
 proof fn dropping_keeps_clear(points: [Point], kept: Int, dropped: Int, next: Int) {

@@ -37,6 +37,9 @@ const pure_partner = Point { cell: Formula { platinum: 0, partner: 1 }, energy: 
 pub fn verdicts(calculations: [Calculation]) -> List<Verdict> {
   claim has_one_for_each_composition(result, calculations)
   claim every verdict in result { is_lowest(verdict.lowest, calculations) }
+  claim every verdict in result {
+    verdict.is_stable() == hull.no_mixture_beats(verdict.lowest.point, all_points(calculations))
+  }
 
   alloys = lowest_of_each_composition(calculations)
   var points: List<Point> = [pure_platinum]
@@ -44,6 +47,9 @@ pub fn verdicts(calculations: [Calculation]) -> List<Verdict> {
   points.push(pure_partner)
 
   places = hull.places(points)
+  prove points == all_points(alloys)
+  proof lowest_points_stand_for_all(alloys, calculations)
+  proof places_hold_for_all(places, points, all_points(calculations))
   List.filled_by(alloys.size, i => {
     separation: Separation? = match places[i + 1] {
       :on_line => none
@@ -65,6 +71,11 @@ pub spec fn is_lowest(lowest: Calculation, calculations: [Calculation]) -> Bool 
   calculations.has(lowest) and every other in calculations {
     if other.composition() == lowest.composition() { is_no_higher(lowest.point, other.point) }
   }
+}
+
+// The pure metals and every calculation, whether or not it's the lowest of its composition.
+pub spec fn all_points(calculations: [Calculation]) -> [Point] {
+  [pure_platinum] + calculations.map(calculation => calculation.point) + [pure_partner]
 }
 
 pub spec fn is_no_higher(a: Point, b: Point) -> Bool {

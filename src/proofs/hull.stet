@@ -1,6 +1,6 @@
 part of hull
 
-spec fn is_in_order(points: [Point]) -> Bool {
+pub spec fn is_in_order(points: [Point]) -> Bool {
   every i in 1..points.size { span(points[i - 1], points[i]) > 0 }
 }
 
@@ -56,7 +56,7 @@ proof fn product_sign(a: Int, b: Int) {
   claim (a * b == 0) == (a == 0 or b == 0)
 }
 
-proof fn in_order(points: [Point], left: Int, right: Int) {
+pub proof fn in_order(points: [Point], left: Int, right: Int) {
   require is_in_order(points), 0 <= left <= right < points.size
   claim if left < right {
     span(points[left], points[right]) > 0

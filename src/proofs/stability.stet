@@ -4,3 +4,112 @@ proof fn no_higher_is_transitive(a: Point, b: Point, c: Point) {
   require is_no_higher(a, b), is_no_higher(b, c)
   claim is_no_higher(a, c)
 }
+
+// Whether `lowest` are some of `all`, and each of the rest is at or directly above one of them.
+spec fn stand_for(lowest: [Point], all: [Point]) -> Bool {
+  (every point in lowest { all.has(point) }) and every point in all {
+    any low in lowest { is_under(low, point) }
+  }
+}
+
+spec fn is_under(low: Point, high: Point) -> Bool {
+  low.cell.reduced() == high.cell.reduced() and is_no_higher(low, high)
+}
+
+proof fn is_among_all_points(point: Point, calculations: [Calculation]) {
+  claim all_points(calculations).has(point)
+    == (point == pure_platinum
+      or point == pure_partner
+      or any calculation in calculations { calculation.point == point })
+}
+
+proof fn lowest_points_stand_for_all(alloys: [Calculation], calculations: [Calculation]) {
+  require every alloy in alloys { is_lowest(alloy, calculations) }
+  require every calculation in calculations {
+    any alloy in alloys { alloy.composition() == calculation.composition() }
+  }
+
+  claim stand_for(all_points(alloys), all_points(calculations))
+
+  prove every point in all_points(alloys) { all_points(calculations).has(point) } by {
+    is_among_all_points(point, alloys)
+    is_among_all_points(point, calculations)
+  }
+
+  prove every alloy in alloys { all_points(alloys).has(alloy.point) } by {
+    is_among_all_points(alloy.point, alloys)
+  }
+
+  prove every point in all_points(calculations) {
+    any low in all_points(alloys) { is_under(low, point) }
+  } by {
+    is_among_all_points(point, alloys)
+    is_among_all_points(point, calculations)
+  }
+}
+
+proof fn higher_stays_above(low: Point, high: Point, left: Point, right: Point) {
+  require is_under(low, high), hull.span(left, right) > 0, hull.excess(low, left, right) >= 0
+  claim hull.excess(high, left, right) >= 0
+
+  formula.one_composition_for_each_ratio(low.cell, high.cell)
+  rise = high.energy * low.cell.atoms() - low.energy * high.cell.atoms()
+  prove hull.excess(high, left, right) * low.cell.atoms()
+    == hull.excess(low, left, right) * high.cell.atoms() + hull.span(left, right) * rise
+  prove hull.span(left, right) * rise >= 0
+  prove hull.excess(low, left, right) * high.cell.atoms() >= 0
+}
+
+proof fn floor_holds_for_all(left: Point, right: Point, lowest: [Point], all: [Point]) {
+  require stand_for(lowest, all), hull.is_floor(left, right, lowest)
+  claim hull.is_floor(left, right, all)
+
+  prove every point in all { hull.excess(point, left, right) >= 0 } by {
+    if lowest.first_where(each => is_under(each, point)) is some(low) {
+      higher_stays_above(low, point, left, right)
+    }
+  }
+}
+
+proof fn support_holds_for_all(point: Point, lowest: [Point], all: [Point]) {
+  require stand_for(lowest, all), hull.is_supported(point, lowest)
+  claim hull.no_mixture_beats(point, all)
+
+  prove every left: Point {
+    every right: Point {
+      if hull.is_floor(left, right, lowest) { hull.is_floor(left, right, all) }
+    }
+  } by {
+    floor_holds_for_all(left, right, lowest, all)
+  }
+
+  hull.support_rules_out_mixtures(point, all)
+}
+
+proof fn places_hold_for_all(places: [hull.Place], lowest: [Point], all: [Point]) {
+  require stand_for(lowest, all), places.size == lowest.size, hull.is_in_order(lowest)
+  require every i in 1..lowest.size {
+    if places[i] is :on_line { hull.is_supported(lowest[i], lowest) }
+  }
+
+  require every i in 1..lowest.size {
+    if places[i] is :above(edge) { hull.is_over(lowest, i, edge) }
+  }
+
+  claim every i in 1..lowest.size {
+    (places[i] is :on_line) == hull.no_mixture_beats(lowest[i], all)
+  }
+
+  prove every i in 1..lowest.size {
+    (places[i] is :on_line) == hull.no_mixture_beats(lowest[i], all)
+  } by {
+    match places[i] {
+      :on_line => support_holds_for_all(lowest[i], lowest, all)
+      :above(edge) => {
+        hull.in_order(lowest, edge.left, i)
+        hull.in_order(lowest, i, edge.right)
+        hull.excess_gives_a_better_mixture(lowest[i], lowest[edge.left], lowest[edge.right], all)
+      }
+    }
+  }
+}

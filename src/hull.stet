@@ -60,10 +60,29 @@ pub proof fn excess_is_energy_released(
 // atom. It's rounded up, so that a point that's above the line never has a distance of 0.
 pub fn distance(point: Point, left: Point, right: Point) -> i128 {
   require span(left, right) > 0
-  spec atoms = span(left, right) * point.cell.atoms()
-  claim (result - 1) * atoms < excess(point, left, right) <= result * atoms
+  claim is_height(result, point, left, right)
 
   -(-excess(point, left, right)).floor_div(span(left, right) * point.cell.atoms())
+}
+
+pub spec fn is_height(height: Int, point: Point, left: Point, right: Point) -> Bool {
+  atoms = span(left, right) * point.cell.atoms()
+  (height - 1) * atoms < excess(point, left, right) <= height * atoms
+}
+
+// What a height means to a metallurgist: it's the energy that each atom releases by separating.
+pub proof fn height_is_energy_released(height: Int, point: Point, left: Point, right: Point) {
+  require is_height(height, point, left, right)
+
+  spec cells = span(left, right)
+  spec left_cells = span(point, right)
+  spec right_cells = span(left, point)
+  spec released = cells * point.energy - left_cells * left.energy - right_cells * right.energy
+  claim cells * point.cell.platinum
+    == left_cells * left.cell.platinum + right_cells * right.cell.platinum
+  claim cells * point.cell.partner
+    == left_cells * left.cell.partner + right_cells * right.cell.partner
+  claim (height - 1) * cells * point.cell.atoms() < released <= height * cells * point.cell.atoms()
 }
 
 pub type Percent = Decimal(1)

@@ -41,6 +41,12 @@ pub fn verdicts(calculations: [Calculation]) -> List<Verdict> {
     verdict.is_stable() == hull.no_mixture_beats(verdict.lowest.point, all_points(calculations))
   }
 
+  claim every verdict in result {
+    if verdict.separation is some(separation) {
+      is_into_stable_products(separation, verdict.lowest.point, result, calculations)
+    }
+  }
+
   alloys = lowest_of_each_composition(calculations)
   var points: List<Point> = [pure_platinum]
   for alloy in alloys { points.push(alloy.point) }
@@ -50,14 +56,13 @@ pub fn verdicts(calculations: [Calculation]) -> List<Verdict> {
   prove points == all_points(alloys)
   proof lowest_points_stand_for_all(alloys, calculations)
   proof places_hold_for_all(places, points, all_points(calculations))
-  List.filled_by(alloys.size, i => {
-    separation: Separation? = match places[i + 1] {
-      :on_line => none
-      :above(edge) => separate(alloys[i].point, points[edge.left], points[edge.right])
-    }
-
-    Verdict { lowest: alloys[i], separation }
+  found = List.filled_by(alloys.size, i => {
+    Verdict { lowest: alloys[i], separation: separation_at(points[i + 1], places[i + 1], points) }
   })
+
+  proof each_alloy_has_its_verdict(found, alloys, calculations)
+  proof products_are_stable(found, points, places, calculations)
+  found
 }
 
 pub spec fn has_one_for_each_composition(found: [Verdict], calculations: [Calculation]) -> Bool {
@@ -71,6 +76,39 @@ pub spec fn is_lowest(lowest: Calculation, calculations: [Calculation]) -> Bool 
   calculations.has(lowest) and every other in calculations {
     if other.composition() == lowest.composition() { is_no_higher(lowest.point, other.point) }
   }
+}
+
+// Whether the products are pure metals or alloys that `found` calls stable, with one on each side
+// of `alloy`, and the distance is its height above the line between them, which no entry is
+// beneath.
+pub spec fn is_into_stable_products(
+  separation: Separation,
+  alloy: Point,
+  found: [Verdict],
+  calculations: [Calculation],
+) -> Bool {
+  separation.distance > 0 and any left: Point {
+    any right: Point {
+      is_called_stable(left, found)
+        and is_called_stable(right, found)
+        and hull.is_floor(left, right, all_points(calculations))
+        and is_between(separation, alloy, left, right)
+    }
+  }
+}
+
+spec fn is_called_stable(point: Point, found: [Verdict]) -> Bool {
+  point == pure_platinum
+    or point == pure_partner
+    or any verdict in found { verdict.lowest.point == point and verdict.is_stable() }
+}
+
+spec fn is_between(separation: Separation, alloy: Point, left: Point, right: Point) -> Bool {
+  separation.left.composition == left.cell.reduced()
+    and separation.right.composition == right.cell.reduced()
+    and hull.span(left, alloy) > 0
+    and hull.span(alloy, right) > 0
+    and hull.is_height(separation.distance, alloy, left, right)
 }
 
 // The pure metals and every calculation, whether or not it's the lowest of its composition.
@@ -121,7 +159,18 @@ fn lowest_of_each_composition(calculations: [Calculation]) -> List<Calculation> 
   alloys
 }
 
+fn separation_at(alloy: Point, place: hull.Place, points: [Point]) -> Separation? {
+  claim follows_from(result, alloy, place, points)
+
+  match place {
+    :on_line => none
+    :above(edge) => separate(alloy, points[edge.left], points[edge.right])
+  }
+}
+
 fn separate(alloy: Point, left: Point, right: Point) -> Separation {
+  claim is_between(result, alloy, left, right)
+
   share = hull.left_share(alloy, left, right)
   Separation {
     distance: hull.distance(alloy, left, right),

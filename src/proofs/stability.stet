@@ -113,3 +113,89 @@ proof fn places_hold_for_all(places: [hull.Place], lowest: [Point], all: [Point]
     }
   }
 }
+
+proof fn products_are_stable(
+  found: [Verdict],
+  points: [Point],
+  places: [hull.Place],
+  calculations: [Calculation],
+) {
+  require points.size == found.size + 2, places.size == points.size
+  require points[0] == pure_platinum, points[points.size - 1] == pure_partner
+  require stand_for(points, all_points(calculations)), hull.is_in_order(points)
+  require every i in 0..found.size { found[i].lowest.point == points[i + 1] }
+  require every i in 0..found.size {
+    follows_from(found[i].separation, points[i + 1], places[i + 1], points)
+  }
+
+  require every i in 0..points.size {
+    if places[i] is :above(edge) {
+      hull.is_over(points, i, edge)
+        and places[edge.left] is :on_line
+        and places[edge.right] is :on_line
+    }
+  }
+
+  claim every verdict in found {
+    if verdict.separation is some(separation) {
+      is_into_stable_products(separation, verdict.lowest.point, found, calculations)
+    }
+  }
+
+  prove every i in 0..points.size {
+    if places[i] is :on_line { is_called_stable(points[i], found) }
+  } by {
+    if 0 < i <= found.size { prove found[i - 1].lowest.point == points[i] }
+  }
+
+  prove every i in 0..found.size {
+    if found[i].separation is some(separation) {
+      is_into_stable_products(separation, found[i].lowest.point, found, calculations)
+    }
+  } by {
+    if places[i + 1] is :above(edge) and found[i].separation is some(products) {
+      hull.in_order(points, edge.left, edge.right)
+      height_is_positive(products.distance, points[i + 1], points[edge.left], points[edge.right])
+      floor_holds_for_all(points[edge.left], points[edge.right], points, all_points(calculations))
+      prove is_called_stable(points[edge.left], found)
+        and is_called_stable(points[edge.right], found)
+    }
+  }
+}
+
+spec fn follows_from(
+  separation: Separation?,
+  alloy: Point,
+  place: hull.Place,
+  points: [Point],
+) -> Bool {
+  opaque
+
+  match place {
+    :on_line => separation is none
+    :above(edge) => edge.left < points.size
+      and edge.right < points.size
+      and separation is some(products)
+      and is_between(products, alloy, points[edge.left], points[edge.right])
+  }
+}
+
+proof fn each_alloy_has_its_verdict(
+  found: [Verdict],
+  alloys: [Calculation],
+  calculations: [Calculation],
+) {
+  require found.size == alloys.size, every i in 0..alloys.size { found[i].lowest == alloys[i] }
+  require alloys.all_distinct(alloy => alloy.composition())
+  require every calculation in calculations {
+    any alloy in alloys { alloy.composition() == calculation.composition() }
+  }
+
+  claim has_one_for_each_composition(found, calculations)
+}
+
+proof fn height_is_positive(height: Int, point: Point, left: Point, right: Point) {
+  require hull.is_height(height, point, left, right)
+  require hull.span(left, right) > 0, hull.excess(point, left, right) > 0
+  claim height > 0
+}

@@ -90,10 +90,26 @@ pub type Percent = Decimal(1)
 // The lever rule: the share of `point`'s atoms that end up in `left` when it separates.
 pub fn left_share(point: Point, left: Point, right: Point) -> Percent {
   require span(left, point) > 0, span(point, right) > 0
+  claim 0 <= result <= 100
+  claim gives_back(point.cell, result, left.cell, right.cell)
 
   left_atoms = span(point, right) * left.cell.atoms()
   all_atoms = span(left, right) * point.cell.atoms()
-  Percent(100).mul_div(left_atoms, all_atoms, :half_even) else panic("a share is at most the whole")
+  share = Percent(100).mul_div(left_atoms, all_atoms, :half_even)
+    else panic("a share is at most the whole")
+  proof lever_gives_back(point, share, left, right)
+  share
+}
+
+// Whether taking `share` of the atoms from `left`, and the rest from `right`, gives `alloy`'s own
+// proportion of platinum, as nearly as any tenth of a percent could. The three proportions are put
+// over one denominator, and a Percent's units are thousandths of the whole.
+pub spec fn gives_back(alloy: Formula, share: Percent, left: Formula, right: Formula) -> Bool {
+  in_alloy = alloy.platinum * left.atoms() * right.atoms()
+  in_left = left.platinum * alloy.atoms() * right.atoms()
+  in_right = right.platinum * alloy.atoms() * left.atoms()
+  error = share.units * in_left + (1000 - share.units) * in_right - 1000 * in_alloy
+  in_right - in_left <= 2 * error <= in_left - in_right
 }
 
 // Says where each point is. They have to be in order, from the richest in platinum.

@@ -47,6 +47,12 @@ pub fn verdicts(calculations: [Calculation]) -> List<Verdict> {
     }
   }
 
+  claim every verdict in result {
+    if verdict.separation is some(separation) {
+      keeps_proportion(separation, verdict.composition())
+    }
+  }
+
   alloys = lowest_of_each_composition(calculations)
   var points: List<Point> = [pure_platinum]
   for alloy in alloys { points.push(alloy.point) }
@@ -111,6 +117,17 @@ spec fn is_between(separation: Separation, alloy: Point, left: Point, right: Poi
     and hull.is_height(separation.distance, alloy, left, right)
 }
 
+// Whether the products' shares make up the whole alloy, with its own proportion of the two metals.
+pub spec fn keeps_proportion(separation: Separation, alloy: Formula) -> Bool {
+  opaque
+
+  (left, right) = (separation.left, separation.right)
+  left.share >= 0
+    and right.share >= 0
+    and left.share.units + right.share.units == 1000
+    and hull.gives_back(alloy, left.share, left.composition, right.composition)
+}
+
 // The pure metals and every calculation, whether or not it's the lowest of its composition.
 pub spec fn all_points(calculations: [Calculation]) -> [Point] {
   [pure_platinum] + calculations.map(calculation => calculation.point) + [pure_partner]
@@ -161,6 +178,7 @@ fn lowest_of_each_composition(calculations: [Calculation]) -> List<Calculation> 
 
 fn separation_at(alloy: Point, place: hull.Place, points: [Point]) -> Separation? {
   claim follows_from(result, alloy, place, points)
+  claim if result is some(separation) { keeps_proportion(separation, alloy.cell.reduced()) }
 
   match place {
     :on_line => none
@@ -170,8 +188,10 @@ fn separation_at(alloy: Point, place: hull.Place, points: [Point]) -> Separation
 
 fn separate(alloy: Point, left: Point, right: Point) -> Separation {
   claim is_between(result, alloy, left, right)
+  claim keeps_proportion(result, alloy.cell.reduced())
 
   share = hull.left_share(alloy, left, right)
+  proof reducing_keeps_shares(alloy.cell, share, left.cell, right.cell)
   Separation {
     distance: hull.distance(alloy, left, right),
     left: Product { composition: left.cell.reduced(), share },

@@ -303,3 +303,17 @@ proof fn chain_grows(points: [Point], chain: [Size], next: Size) {
     old_edge_stays_beneath(points, chain[v - 1], chain[v], end, next)
   }
 }
+
+proof fn lever_gives_back(point: Point, share: Percent, left: Point, right: Point) {
+  spec left_atoms = span(point, right) * left.cell.atoms()
+  spec all_atoms = span(left, right) * point.cell.atoms()
+
+  require span(left, point) > 0, span(point, right) > 0
+  require -all_atoms <= 2 * (share.units * all_atoms - 1000 * left_atoms) <= all_atoms
+
+  claim 0 <= share <= 100
+  claim gives_back(point.cell, share, left.cell, right.cell)
+
+  prove all_atoms == left_atoms + span(left, point) * right.cell.atoms()
+  prove 0 < left_atoms < all_atoms
+}

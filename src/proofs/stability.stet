@@ -199,3 +199,50 @@ proof fn height_is_positive(height: Int, point: Point, left: Point, right: Point
   require hull.span(left, right) > 0, hull.excess(point, left, right) > 0
   claim height > 0
 }
+
+proof fn reducing_keeps_shares(alloy: Formula, share: Percent, left: Formula, right: Formula) {
+  require hull.gives_back(alloy, share, left, right)
+  claim hull.gives_back(alloy.reduced(), share, left.reduced(), right.reduced())
+
+  scaling_keeps_shares(
+    alloy.reduced(),
+    alloy,
+    alloy.platinum.gcd(alloy.partner),
+    share,
+    left,
+    right,
+  )
+  scaling_keeps_shares(
+    left.reduced(),
+    left,
+    left.platinum.gcd(left.partner),
+    share,
+    alloy.reduced(),
+    right,
+  )
+  scaling_keeps_shares(
+    right.reduced(),
+    right,
+    right.platinum.gcd(right.partner),
+    share,
+    alloy.reduced(),
+    left.reduced(),
+  )
+}
+
+// A cell can stand in for a multiple of it, as the alloy or as either product.
+proof fn scaling_keeps_shares(
+  small: Formula,
+  large: Formula,
+  scale: Int,
+  share: Percent,
+  a: Formula,
+  b: Formula,
+) {
+  require scale > 0,
+    large.platinum == scale * small.platinum,
+    large.partner == scale * small.partner
+  claim if hull.gives_back(large, share, a, b) { hull.gives_back(small, share, a, b) }
+  claim if hull.gives_back(a, share, large, b) { hull.gives_back(a, share, small, b) }
+  claim if hull.gives_back(a, share, b, large) { hull.gives_back(a, share, b, small) }
+}

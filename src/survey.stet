@@ -1,7 +1,7 @@
 // Combines the databases' listings into the findings for one pair of metals.
 import ./disagreement { Disagreement }
 import ./formation { Entry }
-import ./hull { Point }
+import ./hull { CellEnergy, Point }
 import ./listing { Listing }
 import ./stability { Calculation, Verdict }
 
@@ -20,9 +20,37 @@ pub fn Survey.is_provisional(self) -> Bool { not @gaps.is_empty() }
 pub fn combine(partner: Str, a: Listing, b: Listing, tolerance: i128) -> Survey {
   claim result.is_provisional() == (a.gaps.size > 0 or b.gaps.size > 0)
 
-  entries = a.entries + b.entries
+  // What's claimed of `stability.verdicts` holds for all that could be measured in both listings.
+  claim result.verdicts == stability.verdicts(measure(all_entries(a, b)).calculations)
+  claim result.unmeasured == measure(all_entries(a, b)).unmeasured
+
+  Alloys { calculations, unmeasured } = measure(all_entries(a, b))
+  verdicts = stability.verdicts(calculations)
+  disagreements = disagreement.find(calculations, verdicts, tolerance)
+  Survey { partner, verdicts, disagreements, unmeasured, gaps: labeled_gaps(a) + labeled_gaps(b) }
+}
+
+fn all_entries(a: Listing, b: Listing) -> List<Entry> {
+  claim result == a.entries + b.entries
+
+  a.entries + b.entries
+}
+
+data Alloys { calculations: List<Calculation>, unmeasured: List<Entry> }
+
+fn measure(entries: [Entry]) -> Alloys {
+  spec energies = formation.formation_energies(entries)
+
+  // Each alloy's entry is kept, with its own formation energy or as unmeasured, and none is made
+  // up.
+  claim result.calculations == measured_alloys(entries, energies, entries.size)
+  claim result.unmeasured == unmeasured_alloys(entries, energies, entries.size)
+
   var calculations = List<Calculation>(), unmeasured = List<Entry>()
   for i, measured in formation.formation_energies(entries) {
+    invariant calculations == measured_alloys(entries, energies, i)
+    invariant unmeasured == unmeasured_alloys(entries, energies, i)
+
     entry = entries[i]
     if not entry.cell.is_alloy() { continue }
 
@@ -34,10 +62,29 @@ pub fn combine(partner: Str, a: Listing, b: Listing, tolerance: i128) -> Survey 
     }
   }
 
-  verdicts = stability.verdicts(calculations)
-  disagreements = disagreement.find(calculations, verdicts, tolerance)
-  Survey { partner, verdicts, disagreements, unmeasured, gaps: labeled_gaps(a) + labeled_gaps(b) }
+  Alloys { calculations, unmeasured }
 }
+
+spec fn measured_alloys(entries: [Entry], energies: [CellEnergy?], count: Int) -> [Calculation] {
+  range_list(0, count).filter_map(i => {
+    entry = try entries.get(i)
+    point = Point { cell: entry.cell, energy: try try energies.get(i) }
+    if has_both_metals(entry) {
+      Calculation { id: entry.id, method: entry.method, point }
+    } else {
+      none
+    }
+  })
+}
+
+spec fn unmeasured_alloys(entries: [Entry], energies: [CellEnergy?], count: Int) -> [Entry] {
+  range_list(0, count).filter_map(i => {
+    entry = try entries.get(i)
+    if has_both_metals(entry) and energies.get(i) is some(none) { entry } else { none }
+  })
+}
+
+spec fn has_both_metals(entry: Entry) -> Bool { entry.cell.platinum > 0 and entry.cell.partner > 0 }
 
 fn labeled_gaps(listed: Listing) -> List<Text> {
   listed.gaps.map(gap => "database {listed.database.label}, {gap}")

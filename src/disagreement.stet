@@ -12,10 +12,11 @@ pub fn Disagreement.is_about_stability(self) -> Bool {
   @by_method.any(own => own.is_stable() != @combined.is_stable())
 }
 
-// The widest gap between two methods' formation energies, in nano-electronvolts per atom.
+// The widest gap between two methods' formation energies, in nano-electronvolts per atom. The
+// combined verdict has the lowest of them.
 pub fn Disagreement.spread(self) -> i128 {
-  energies = @by_method.map(own => own.lowest.energy_per_atom()).sorted()
-  energies[energies.size - 1] - energies[0]
+  heights = @by_method.map(own => own.lowest.height_above(@combined.lowest))
+  heights.max() else panic("some method calculated it")
 }
 
 // `combined` has the verdicts of all the calculations together, and `tolerance` is the widest

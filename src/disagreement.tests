@@ -25,6 +25,11 @@ test "energies disagree only when they're further apart than the tolerance" {
   expect disagreements_in(rows, 24) == [("PtAl", false, 25)]
 }
 
+test "rounding doesn't hide energies that are only just further apart than the tolerance" {
+  expect disagreements_in([("PBE", "PtAl", -199), ("SCAN", "PtAl", -250)], 25)
+    == [("PtAl", false, 26)]
+}
+
 test "opposite verdicts disagree however close their energies are" {
   expect disagreements_in([("PBE", "PtAl", -2), ("SCAN", "PtAl", 2)], 25) == [("PtAl", true, 2)]
 }

@@ -13,6 +13,13 @@ pub fn Calculation.composition(self) -> Formula { @point.cell.reduced() }
 // In nano-electronvolts, rounded down.
 pub fn Calculation.energy_per_atom(self) -> i128 { @point.energy.floor_div(@point.cell.atoms()) }
 
+// In nano-electronvolts per atom. It's rounded up, so it's over a limit exactly when the true
+// height is.
+pub fn Calculation.height_above(self, other: Calculation) -> i128 {
+  difference = @point.energy * other.point.cell.atoms() - other.point.energy * @point.cell.atoms()
+  -(-difference).floor_div(@point.cell.atoms() * other.point.cell.atoms())
+}
+
 fn Calculation.is_lower(self, other: Calculation) -> Bool {
   @point.energy * other.point.cell.atoms() < other.point.energy * @point.cell.atoms()
 }

@@ -1,5 +1,10 @@
 // Finds what one line beneath all the methods would hide, by drawing each method's line alone.
+import ./formation { Method }
+import ./formula { Formula }
+import ./hull { Point }
 import ./stability { Calculation, Verdict }
+
+part proofs/disagreement
 
 pub data Disagreement {
   combined: Verdict,
@@ -26,15 +31,141 @@ pub fn find(
   combined: [Verdict],
   tolerance: i128,
 ) -> List<Disagreement> {
-  var own_verdicts = List<Verdict>()
-  for _, own in calculations.group_by(calculation => calculation.method) {
-    own_verdicts.append(stability.verdicts(own))
+  proved require stability.has_one_for_each_composition(combined, calculations)
+  proved require every verdict in combined { stability.is_lowest(verdict.lowest, calculations) }
+
+  // A composition is only left out if every method that calculated it agrees with its verdict.
+  claim every verdict in combined {
+    is_reported(verdict.composition(), result) or is_unanimous(verdict, calculations, tolerance)
   }
 
-  by_composition = own_verdicts.group_by(verdict => verdict.composition())
-  combined.filter_map(verdict => {
+  // No method's best energy is ever undercut by more than the tolerance without a report.
+  claim every high in calculations {
+    every low in calculations {
+      if is_undercut(high, low, calculations, tolerance) { is_reported(high.composition(), result) }
+    }
+  }
+
+  // What's reported is a real disagreement, with every method's side of it.
+  claim every disputed in result {
+    combined.has(disputed.combined)
+      and has_every_side(disputed, calculations)
+      and any own in disputed.by_method { not agrees(own, disputed.combined, tolerance) }
+  }
+
+  all_own = own_verdicts(calculations)
+  by_composition = all_own.group_by(verdict => verdict.composition())
+  var found = List<Disagreement>()
+  for at, verdict in combined {
+    invariant every i in 0..at {
+      is_reported(combined[i].composition(), found)
+        or is_unanimous(combined[i], calculations, tolerance)
+    }
+
+    invariant every disputed in found {
+      combined.has(disputed.combined)
+        and has_every_side(disputed, calculations)
+        and any own in disputed.by_method { not agrees(own, disputed.combined, tolerance) }
+    }
+
     by_method = by_composition.get(verdict.composition()) else panic("some method calculated it")
     candidate = Disagreement { combined: verdict, by_method }
-    if candidate.is_about_stability() or candidate.spread() > tolerance { candidate } else { none }
+    prove has_every_side(candidate, calculations)
+    if candidate.is_real(tolerance) {
+      found.push(candidate)
+    } else {
+      prove is_unanimous(verdict, calculations, tolerance)
+    }
+  }
+
+  proof undercuts_are_reported(found, combined, calculations, tolerance)
+  found
+}
+
+fn Disagreement.is_real(self, tolerance: i128) -> Bool {
+  claim result == any own in @by_method { not agrees(own, @combined, tolerance) }
+
+  @is_about_stability() or @spread() > tolerance
+}
+
+// Returns the verdicts that each method gives by itself.
+fn own_verdicts(calculations: [Calculation]) -> List<Verdict> {
+  claim every own in result { is_own_verdict(own, calculations) }
+  claim every calculation in calculations { speaks_for(result, calculation) }
+
+  var found = List<Verdict>()
+  by_method = calculations.group_by(calculation => calculation.method)
+  for method, own in by_method {
+    invariant every verdict in found { is_own_verdict(verdict, calculations) }
+    invariant every calculation in calculations {
+      _rest.has(calculation.method) or speaks_for(found, calculation)
+    }
+
+    prove own == of_method(calculations, method)
+    verdicts = stability.verdicts(own)
+    prove every verdict in verdicts { verdict.lowest.method == method }
+    prove every verdict in verdicts { is_own_verdict(verdict, calculations) }
+    prove every calculation in own { speaks_for(verdicts, calculation) }
+    found.append(verdicts)
+  }
+
+  found
+}
+
+spec fn of_method(calculations: [Calculation], method: Method) -> [Calculation] {
+  calculations.filter(calculation => calculation.method == method)
+}
+
+// Whether `own` would be right if there were no other method than its own.
+spec fn is_own_verdict(own: Verdict, calculations: [Calculation]) -> Bool {
+  opaque
+
+  alone = of_method(calculations, own.lowest.method)
+  stability.is_lowest(own.lowest, alone)
+    and own.is_stable() == hull.no_mixture_beats(own.lowest.point, stability.all_points(alone))
+}
+
+spec fn speaks_for(verdicts: [Verdict], calculation: Calculation) -> Bool {
+  any own in verdicts {
+    own.lowest.method == calculation.method and own.composition() == calculation.composition()
+  }
+}
+
+// Whether `by_method` has the own verdict of each method that calculated the composition.
+spec fn has_every_side(candidate: Disagreement, calculations: [Calculation]) -> Bool {
+  composition = candidate.combined.composition()
+  (every own in candidate.by_method {
+    own.composition() == composition and is_own_verdict(own, calculations)
   })
+    and every calculation in calculations {
+      if calculation.composition() == composition { speaks_for(candidate.by_method, calculation) }
+    }
+}
+
+spec fn agrees(own: Verdict, combined: Verdict, tolerance: Int) -> Bool {
+  own.is_stable() == combined.is_stable()
+    and stability.is_within(own.lowest.point, combined.lowest.point, tolerance)
+}
+
+spec fn is_unanimous(verdict: Verdict, calculations: [Calculation], tolerance: Int) -> Bool {
+  any sides: Disagreement {
+    sides.combined == verdict
+      and has_every_side(sides, calculations)
+      and every own in sides.by_method { agrees(own, verdict, tolerance) }
+  }
+}
+
+spec fn is_undercut(
+  high: Calculation,
+  low: Calculation,
+  calculations: [Calculation],
+  tolerance: Int,
+) -> Bool {
+  high.composition() == low.composition()
+    and stability.is_lowest(high, of_method(calculations, high.method))
+    and not stability.is_within(high.point, low.point, tolerance)
+}
+
+spec fn is_reported(composition: Formula, found: [Disagreement]) -> Bool {
+  any disputed in found { disputed.combined.composition() == composition }
 }

@@ -16,6 +16,8 @@ pub fn Calculation.energy_per_atom(self) -> i128 { @point.energy.floor_div(@poin
 // In nano-electronvolts per atom. It's rounded up, so it's over a limit exactly when the true
 // height is.
 pub fn Calculation.height_above(self, other: Calculation) -> i128 {
+  claim every limit: i128 { (result <= limit) == is_within(@point, other.point, limit) }
+
   difference = @point.energy * other.point.cell.atoms() - other.point.energy * @point.cell.atoms()
   -(-difference).floor_div(@point.cell.atoms() * other.point.cell.atoms())
 }
@@ -142,6 +144,12 @@ pub spec fn all_points(calculations: [Calculation]) -> [Point] {
 
 pub spec fn is_no_higher(a: Point, b: Point) -> Bool {
   a.energy * b.cell.atoms() <= b.energy * a.cell.atoms()
+}
+
+// Whether `high` is at most `limit` above `low`, per atom and with nothing rounded.
+pub spec fn is_within(high: Point, low: Point, limit: Int) -> Bool {
+  high.energy * low.cell.atoms() - low.energy * high.cell.atoms()
+    <= limit * high.cell.atoms() * low.cell.atoms()
 }
 
 fn lowest_of_each_composition(calculations: [Calculation]) -> List<Calculation> {

@@ -20,9 +20,12 @@ pub fn Survey.is_provisional(self) -> Bool { not @gaps.is_empty() }
 pub fn combine(partner: Str, a: Listing, b: Listing, tolerance: i128) -> Survey {
   claim result.is_provisional() == (a.gaps.size > 0 or b.gaps.size > 0)
 
-  // What's claimed of `stability.verdicts` holds for all that could be measured in both listings.
-  claim result.verdicts == stability.verdicts(measure(all_entries(a, b)).calculations)
-  claim result.unmeasured == measure(all_entries(a, b)).unmeasured
+  // What's claimed of `stability.verdicts` and `disagreement.find` holds for all that could be
+  // measured in both listings.
+  spec alloys = measure(all_entries(a, b))
+  claim result.verdicts == stability.verdicts(alloys.calculations)
+  claim result.disagreements == disagreement.find(alloys.calculations, result.verdicts, tolerance)
+  claim result.unmeasured == alloys.unmeasured
 
   Alloys { calculations, unmeasured } = measure(all_entries(a, b))
   verdicts = stability.verdicts(calculations)

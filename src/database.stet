@@ -21,6 +21,14 @@ pub fn Client.read_pair(self, partner: Str) -> Listing {
     every Client.fetch(_, _, _) returned page { Client.fetch.calls.size >= page.pages }
   }
 
+  // So does an entry that can't be read, on any page, or a count that differs from a page's total.
+  claim result.database == @database and result.partner == partner
+  claim if result.gaps.is_empty() {
+    every Client.fetch(_, _, _) returned page {
+      is_all_in(page, result) and page.total == result.received()
+    }
+  }
+
   claim before Client.fetch(_, metal, number) {
     metal == partner and number == Client.fetch.calls.size + 1
   }
@@ -36,8 +44,11 @@ pub fn Client.read_pair(self, partner: Str) -> Listing {
   var last_good_page = 1
   for number in 2..=first.pages {
     invariant Client.fetch.calls.size == number - 1
+    invariant listed.database == @database and listed.partner == partner
     invariant if listed.gaps.is_empty() {
-      every Client.fetch(_, _, _) returned earlier { earlier.pages == first.pages }
+      every Client.fetch(_, _, _) returned earlier {
+        earlier.pages == first.pages and earlier.total == first.total and is_all_in(earlier, listed)
+      }
     }
 
     if number - last_good_page > max_bad_pages_in_a_row {
@@ -71,6 +82,10 @@ pub fn Client.read_pair(self, partner: Str) -> Listing {
   }
 
   listed
+}
+
+spec fn is_all_in(page: Page, listed: Listing) -> Bool {
+  every raw in page.entries { listed.accounts_for(raw) }
 }
 
 fn Client.fetch(self, partner: Str, number: Int) -> Page {

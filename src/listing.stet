@@ -12,13 +12,26 @@ data Record is Json { id: Name, formula: Text, method: Name, energy: F64 }
 type Name = Text where not it.is_blank(), "can't be blank"
 type Electronvolts = Decimal(9)
 
+// A repeat is known by the fields that matter, since others, such as a timestamp, may vary.
+type Identity = decoded(id: Text, formula: Text, method: Text, energy_bits: u64) | undecoded(Text)
+
+fn Record.identity(self) -> Identity { :decoded(@id, @formula, @method, @energy.bits()) }
+
 pub type Listing {
   pub readonly database: Database,
   pub readonly entries: List<Entry> = [],
   pub readonly gaps: List<Text> = [],  // What may be missing from `entries`, and why.
-  partner: Text,
-  seen: Set<Text> = Set(),
+  pub readonly partner: Text,
+  seen: Set<Identity> = Set(),
 }
+  // So a repeat can be skipped: it was kept when it first came, or else it left a gap then.
+  claim if @gaps.is_empty() {
+    every identity in @seen {
+      any record: Record {
+        record.identity() == identity and record.is_kept(@entries, @database, @partner)
+      }
+    }
+  }
 
 pub fn Listing.new(database: Database, partner: Str) -> Listing { Listing { database, partner } }
 
@@ -29,36 +42,73 @@ pub fn Listing.add_gap(edit self, reason: Str) { @gaps.push(reason) }
 
 pub fn Listing.add_page(edit self, number: Int, page: Page) {
   claim @gaps.size >= (old @gaps).size
+  claim (old @entries).is_prefix_of(@entries)
+  claim @database == old @database and @partner == old @partner
+
+  // An entry that can't be read leaves a gap, and no other is lost, even if it looks like a repeat.
+  claim if @gaps.is_empty() {
+    every raw in page.entries { @accounts_for(raw) }
+  }
 
   for index, raw in page.entries {
-    @add_entry(raw) catch e {
-      reason: Text = match e {
-        json.Error(problem) => "{problem}"
-        formula.Problem(problem) => problem.message
-        EnergyOutOfRange(_) => "the energy isn't within a billion eV of zero"
-      }
-
-      @add_gap("page {number}, entry {index + 1}: {reason}")
+    invariant @gaps.size >= (old @gaps).size and (old @entries).is_prefix_of(@entries)
+    invariant if @gaps.is_empty() {
+      every i in 0..index { @accounts_for(page.entries[i]) }
     }
+
+    @add_entry(raw, number, index + 1)
+  }
+}
+
+// Whether `raw` is readable, and is either among the entries or has a third element.
+pub spec fn Listing.accounts_for(self, raw: json.RawJson) -> Bool {
+  raw.decode<Record>() returns record and record.is_kept(@entries, @database, @partner)
+}
+
+spec fn Record.is_kept(self, entries: [Entry], database: Database, partner: Str) -> Bool {
+  @entry(database, partner) returns found and if found is some(entry) { entries.has(entry) }
+}
+
+fn Listing.add_entry(edit self, raw: json.RawJson, page_number: Int, entry_number: Int) {
+  claim @gaps.size >= (old @gaps).size and (old @entries).is_prefix_of(@entries)
+  claim if @gaps.is_empty() { @accounts_for(raw) }
+
+  {
+    record = raw.decode<Record>() catch e {
+      @seen.add(:undecoded(raw.text()))
+      fail e
+    }
+
+    if not @seen.add(record.identity()) { return }
+    if record.entry(@database, @partner) is some(entry) { @entries.push(entry) }
+  } catch e {
+    reason: Text = match e {
+      json.Error(problem) => "{problem}"
+      formula.Problem(problem) => problem.message
+      EnergyOutOfRange(_) => "the energy isn't within a billion eV of zero"
+    }
+
+    @gaps.push("page {page_number}, entry {entry_number}: {reason}")
   }
 }
 
 type EnergyOutOfRange {}
 
-fn Listing.add_entry(edit self, raw: json.RawJson) {
-  record = raw.decode<Record>() catch e {
-    @seen.add(raw.text())
-    fail e
+// Returns none if the formula has a third element.
+fn Record.entry(self, database: Database, partner: Str) -> Entry? {
+  // Only a third element sets an entry aside without a failure.
+  claim if succeeds {
+    formula.parse(@formula, partner) returns cell and result?.cell == cell
   }
 
-  // A repeat is known by the fields that matter, since others, such as a timestamp, may vary.
-  if not @seen.add(json.encode(record)) { return }
+  claim if succeeds and result is some(entry) {
+    raw_energy(@energy) is some(energy)
+      and entry == Entry.new(@id, Method { database, name: @method }, entry.cell, energy)
+  }
 
-  cell = formula.parse(record.formula, @partner) else return
-  energy = raw_energy(record.energy) else fail EnergyOutOfRange {}
-  @entries.push(
-    Entry.new(record.id, Method { database: @database, name: record.method }, cell, energy)
-  )
+  cell = try formula.parse(@formula, partner)
+  energy = raw_energy(@energy) else fail EnergyOutOfRange {}
+  Entry.new(@id, Method { database, name: @method }, cell, energy)
 }
 
 fn raw_energy(electronvolts: F64) -> RawEnergy? {

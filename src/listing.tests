@@ -44,6 +44,18 @@ test "a repeat counts once, but one id may have several methods" {
   expect listing.received() == 2
 }
 
+test "an entry that differs in any field that matters isn't a repeat" {
+  (from, to) = each(("b-1", "b-2"), ("Al2Pt6", "AlPt3"), ("PBE", "pbe"), ("-49.25", "-49.5"))
+  listing = listing_of([good, good.replace(from, to)])
+  expect listing.entries.size == 2 and listing.received() == 2
+}
+
+test "an unreadable entry that's repeated counts once, and is still a gap" {
+  bad = each("null", good.replace("Al2Pt6", "Pt?"))
+  listing = listing_of([bad, bad])
+  expect listing.received() == 1 and listing.gaps[0].starts_with("page 4, entry 1: ")
+}
+
 test raw_energy {
   -6.0564518299999995 => -6_056_451_830
   1e9                 => 1_000_000_000_000_000_000

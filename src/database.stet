@@ -6,7 +6,7 @@ import ./listing { Listing, Page }
 // A database that has gone down or is stuck on one page may still have thousands to ask for.
 const max_bad_pages_in_a_row = 3
 
-pub type Client { database: Database, api: web.Client }
+pub type Client { pub readonly database: Database, api: web.Client }
 
 pub fn Client.new(database: Database, url: Url) -> Client {
   retry = web.Retry { max_attempts: 3, statuses: [429, 500, 502, 503, 504], first_delay: 500ms }

@@ -42,6 +42,20 @@ fn connect() -> (database.Client, database.Client) {
 }
 
 fn report_pairs(a: database.Client, b: database.Client, options: Options) -> Exit {
+  claim result == if has_provisional_pair() { :provisional } else { :complete }
+  claim every database.Client.read_pair(_, _) returned listed {
+    listed.gaps.is_empty() or result is :provisional
+  }
+
+  // A survey is of its own metal's listing from each database.
+  claim before survey.combine(metal, first, second, tolerance) {
+    first.database == a.database
+      and second.database == b.database
+      and first.partner == metal
+      and second.partner == metal
+      and tolerance == options.tolerance.units
+  }
+
   var exit = Exit.complete
   for i, partner in Set.of(options.partners).keys() {
     (from_a, from_b) = tasks.all(() => a.read_pair(partner), () => b.read_pair(partner))
@@ -55,7 +69,20 @@ fn report_pairs(a: database.Client, b: database.Client, options: Options) -> Exi
   exit
 }
 
+spec fn has_provisional_pair() -> Bool {
+  any survey.combine(_, _, _, _) returned found { found.is_provisional() }
+}
+
 fn main() -> u8 {
+  // The exit code is 1 if any pair is provisional, and 0 if none that was reported is.
+  claim if has_provisional_pair() { result == 1 }
+  claim if report_pairs called and not has_provisional_pair() { result == 0 }
+
+  // However the listings are combined, a run that left a gap in one never looks complete.
+  claim every database.Client.read_pair(_, _) returned listed {
+    listed.gaps.is_empty() or result == 1
+  }
+
   options = cli.read<Options>("platinum") catch e { return cli.report(e) }
   (a, b) = connect() catch e { return io.report(Exit.bad_setting.code, "platinum: {e}") }
 

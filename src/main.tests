@@ -8,6 +8,13 @@ with scenarios
 
 const nickel_rows: List<Row> = [("PBE", "Pt", -6.0), ("PBE", "Ni", -5.0), ("PBE", "NiPt", -11.2)]
 
+const damaged_cobalt_rows: List<Row> = [
+  ("PBE", "Pt", -6.0),
+  ("PBE", "Co", -7.0),
+  ("PBE", "CoPt", -13.2),
+  ("PBE", "Co0.5Pt0.5", -6.7),
+]
+
 // `broken` names a page that always fails, as in "a Pt,Al 2".
 shared type Databases { broken: Text = "" }
 
@@ -23,6 +30,7 @@ Databases is Peers {
     rows: List<Row> = match pair {
       "Pt,Al" => if request.peer == "a" { rows_a } else { rows_b }
       "Pt,Ni" => nickel_rows
+      "Pt,Co" => if request.peer == "a" { [] } else { damaged_cobalt_rows }
       else => []
     }
 
@@ -77,6 +85,15 @@ test "any one unreadable page makes its own pair provisional, and no other" {
     run = run_command("Al Ni")
     expect run.exit_code == 1
     expect run.stdout.strip_suffix(nickel) is some(aluminium) and is_all_provisional(aluminium)
+  })
+}
+
+test "an unreadable entry gives exit code 1, wherever its pair comes" {
+  arguments = each("Co", "Co Al", "Al Co", "Ni Co Al")
+  with_databases(() => {
+    run = run_command(arguments)
+    expect run.exit_code == 1 and run.stdout.contains("Pt-Co: stable at PtCo (provisional)\n")
+    expect run.stdout.contains("database B, page 2, entry 2: the formula isn't")
   })
 }
 

@@ -16,6 +16,8 @@ pub fn text(found: Survey) -> Text {
 }
 
 fn heading(found: Survey) -> Text {
+  claim if found.is_provisional() { result.ends_with(" (provisional)\n") }
+
   stable = found.verdicts.filter(verdict => verdict.is_stable())
   names = stable.map(verdict => verdict.composition().name(found.partner))
   summary: Text = if found.verdicts.is_empty() {
@@ -37,13 +39,34 @@ fn verdict_text(verdict: Verdict, found: Survey) -> Text {
   marked(if verdict.is_stable() { "stable" } else { "unstable" }, found)
 }
 
+// Whether a row of either table gives this verdict, with the mark exactly if the pair has a gap.
+spec fn shows(row: [Text], verdict: Verdict, found: Survey) -> Bool {
+  row.get(4) == match (verdict.is_stable(), found.gaps.is_empty()) {
+    (true, true) => "stable"
+    (false, true) => "unstable"
+    (true, false) => "stable (provisional)"
+    (false, false) => "unstable (provisional)"
+  }
+}
+
+// Whether the rows under the header give these verdicts, in order, and no others.
+spec fn shows_all(rows: [List<Text>], shown: [Verdict], found: Survey) -> Bool {
+  rows.size == shown.size + 1 and every i in 0..shown.size { shows(rows[i + 1], shown[i], found) }
+}
+
 fn verdicts(found: Survey) -> Text {
+  claim found.verdicts.is_empty() or any unicode.format_table(cells, _) returned written {
+    shows_all(cells, found.verdicts, found) and result.starts_with(written)
+  }
+
   if found.verdicts.is_empty() { return "" }
 
   var rows: List<List<Text>> = [
     ["Alloy", "% Pt", "Formation", "Above line", "Verdict", "Separates into", "Lowest entry"],
   ]
-  for verdict in found.verdicts {
+  for at, verdict in found.verdicts {
+    invariant shows_all(rows, found.verdicts[..at], found)
+
     rows.push([
       verdict.composition().name(found.partner),
       "{platinum_share(verdict.composition())}",
@@ -60,14 +83,26 @@ fn verdicts(found: Survey) -> Text {
 }
 
 fn disagreements(found: Survey) -> Text {
+  claim found.disagreements.is_empty() or any unicode.format_table(cells, _) returned written {
+    shows_all(cells, sides_of(found.disagreements), found) and result.ends_with(written)
+  }
+
   if found.disagreements.is_empty() { return "" }
 
   var rows: List<List<Text>> = [
     ["Alloy", "Differs in", "Formation", "Above line", "Verdict", "Lowest entry"],
   ]
-  for disputed in found.disagreements {
+  for at, disputed in found.disagreements {
+    invariant shows_all(rows, sides_of(found.disagreements[..at]), found)
+
     subject = subject_text(disputed)
-    for own in disputed.by_method {
+    for side, own in disputed.by_method {
+      invariant shows_all(
+        rows,
+        sides_of(found.disagreements[..at]) + disputed.by_method[..side],
+        found,
+      )
+
       rows.push([
         own.composition().name(found.partner),
         subject,
@@ -81,6 +116,10 @@ fn disagreements(found: Survey) -> Text {
 
   "Disagreements, with what each method finds by itself:\n"
     + unicode.format_table(rows, [:left, :left, :right, :right])
+}
+
+spec fn sides_of(disputes: [Disagreement]) -> [Verdict] {
+  disputes.flat_map(disputed => disputed.by_method)
 }
 
 fn unmeasured(found: Survey) -> Text {

@@ -48,6 +48,23 @@ test "after a gap, every line with a verdict is marked" {
   expect written.contains("Couldn't be read:\ndatabase B, page 1, entry 7: the formula isn't")
 }
 
+test "methods that differ in both verdict and energy have both energies shown" {
+  written = report_of(pure_metals + [("PBE", "PtAl", -11.0)], pure_metals + [("PBE", "PtAl", -9.0)])
+  expect written.ends_with("""
+    PtAl   verdict        -500.0         0.0  stable    A/PBE e3
+    PtAl   verdict         500.0       500.0  unstable  B/PBE e3
+
+    """)
+}
+
+test "a gap's reason can't add a line or an escape" {
+  var listed = listing_of(:a, [])
+  listed.add_gap("page 2: bad\nPt-Al: stable at PtAl\u{1b}[2J")
+  written = text(survey.combine("Al", listed, listing_of(:b, []), 0))
+  expect written.lines().size == 4 and not written.contains("\u{1b}")
+  expect written.starts_with("Pt-Al: no alloy could be measured (provisional)\n")
+}
+
 test "a database's text can't add a line or an escape" {
   plain = rows_a + [("HSE", "PtAl", -1.0)]
   hostile = report_of(plain.map(row => ("{row.0}\n\u{1b}[2J", row.1, row.2)))

@@ -23,6 +23,25 @@ test "a page that comes at the third try isn't a gap" {
   expect read_from([web.reply(500), web.reply(429), page_of(1, 1, [1])]) == ("1", [])
 }
 
+test "a busy or failing database gets three tries, and no more" {
+  busy = web.reply(each(429, 500, 502, 503, 504))
+  expect read_from([busy, busy, page_of(1, 1, [1])]) == ("1", [])
+  expect read_from([busy, busy, busy]).1.size == 1
+}
+
+test "a refusal or a redirect is a gap at once, even if it comes with a page" {
+  empty_page = `{"pages": 1, "total": 0, "entries": []}`
+  reply = web.reply(each(301, 302, 307, 400, 403, 404, 501), empty_page, [("location", "/moved")])
+  expect read_from([reply]).1.size == 1
+}
+
+test "a page may have 16 MiB, and no more" {
+  empty_page = `{"pages": 1, "total": 0, "entries": []}`
+  extra = each(0, 1)
+  padding = " ".repeat(16 * 1024 * 1024 - empty_page.size + extra)
+  expect read_from([web.reply(200, empty_page + padding)]).1.size == extra
+}
+
 test "the pages after an unreadable one are still read" {
   bad = each(web.reply(404), web.reply(200, "<html>"), web.reply(200, `{"pages": 3, "total": 3}`))
   (ids, gaps) = read_from([page_of(3, 3, [1]), bad, page_of(3, 3, [3])])
@@ -50,6 +69,21 @@ test "a good page restarts the count of bad ones" {
 test "a listing that changes while it's read has a gap" {
   expect read_from([page_of(2, 4, [1, 2]), page_of(2, 3, [4])])
     == ("1 2 4", ["page 2: the listing has changed since page 1"])
+}
+
+test "a listing that gains a page while it's read has a gap, even with the same total" {
+  expect read_from([page_of(2, 2, [1]), page_of(3, 2, [2])])
+    == ("1 2", ["page 2: the listing has changed since page 1"])
+}
+
+test "a page that brings nothing new is a gap, even if the total is met" {
+  expect read_from([page_of(2, 1, [1]), each(page_of(2, 1, []), page_of(2, 1, [1]))])
+    == ("1", ["page 2: it has no new entries"])
+}
+
+test "more entries than the total are a gap" {
+  expect read_from([page_of(1, 1, [1, 2])])
+    == ("1 2", ["the listing's total is 1, but its pages held 2"])
 }
 
 test "an entry that slips between pages is noticed" {

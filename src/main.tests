@@ -15,10 +15,24 @@ const damaged_cobalt_rows: List<Row> = [
   ("PBE", "Co0.5Pt0.5", -6.7),
 ]
 
+// The two methods are exactly 25 meV per atom apart on PtSi, and only just over that on Pt3Si.
+const silicon_rows: List<Row> = [
+  ("PBE", "Pt", -6.0),
+  ("PBE", "Si", -5.0),
+  ("PBE", "PtSi", -12.0),
+  ("PBE", "Pt3Si", -24.6),
+  ("LDA", "Pt", -7.0),
+  ("LDA", "Si", -6.0),
+  ("LDA", "PtSi", -14.05),
+  ("LDA", "Pt3Si", -28.700000001),
+]
+
 // `broken` names a page that always fails, as in "a Pt,Al 2".
-shared type Databases { broken: Text = "" }
+shared type Databases { broken: Text = "", delay_ms: Int = 0 }
 
 fn Databases.break_page(edit self, name: Str) { @broken = name }
+
+fn Databases.slow_down(edit self, delay_ms: Int) { @delay_ms = delay_ms }
 
 Databases is Peers {
   fn respond(edit self, request: PeerRequest) -> FakeResponse {
@@ -27,14 +41,19 @@ Databases is Peers {
     number = request.query.get("page")?.to_int() else panic("no page was named")
     if "{request.peer} {pair} {number}" == @broken { return FakeResponse { status: 503 } }
 
+    if pair == "Pt,Cu" {
+      return FakeResponse { status: 302, headers: [("location", "/entries?elements=Pt,W&page=1")] }
+    }
+
     rows: List<Row> = match pair {
+      "Pt,Si" => if request.peer == "a" { silicon_rows } else { [] }
       "Pt,Al" => if request.peer == "a" { rows_a } else { rows_b }
       "Pt,Ni" => nickel_rows
       "Pt,Co" => if request.peer == "a" { [] } else { damaged_cobalt_rows }
       else => []
     }
 
-    FakeResponse { body: page_json(rows, number, 2) }
+    FakeResponse { body: page_json(rows, number, 2), delay_ms: @delay_ms }
   }
 }
 
@@ -72,6 +91,28 @@ test "the tolerance is in meV per atom" {
   with_databases(() => {
     expect run_command("Al --tolerance 39.9").stdout.contains("energy, by 40.0")
     expect not run_command("Al --tolerance 40").stdout.contains("energy, by")
+  })
+}
+
+test "the tolerance is 25 meV per atom unless it's given" {
+  with_databases(() => {
+    disputed = run_command("Si").stdout.lines().filter(line => line.contains("energy, by 25.0"))
+    expect disputed.size == 2 and disputed.all(line => line.starts_with("Pt3Si "))
+  })
+}
+
+test "a page gets 30 seconds" {
+  (delay_ms, exit_code) = each((29_000, 0), (31_000, 1))
+  with_databases(() => {
+    Peers.slow_down(delay_ms)
+    expect run_command("Al").exit_code == exit_code
+  })
+}
+
+test "a redirect isn't followed" {
+  with_databases(() => {
+    run = run_command("Cu")
+    expect run.exit_code == 1 and is_all_provisional(run.stdout)
   })
 }
 
@@ -129,8 +170,9 @@ test "a wrong command line is refused" {
 }
 
 test "both databases have to be named" {
-  scenarios.run(main, autostart: false, settings: ["DATABASE_A_URL=http://a.example"], () => {
+  (named, missing) = each(("A", "B"), ("B", "A"))
+  scenarios.run(main, autostart: false, settings: ["DATABASE_{named}_URL=http://a.example"], () => {
     expect run_command("Al")
-      == CommandResult { exit_code: 2, stderr: "platinum: DATABASE_B_URL isn't set\n" }
+      == CommandResult { exit_code: 2, stderr: "platinum: DATABASE_{missing}_URL isn't set\n" }
   })
 }

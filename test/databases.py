@@ -95,6 +95,16 @@ def rounds_to(cell, exact):
     return abs(Fraction(cell.replace("<0.1", "0")) - exact) < Fraction("0.05001")
 
 
+def check_products(cell, x, combined):
+    """They're the nearest stable compositions, in the shares that the lever rule gives."""
+    stable = [Fraction(0), Fraction(1)] + [at for at, (_, height) in combined.items() if not height]
+    left, right = max(at for at in stable if at < x), min(at for at in stable if at > x)
+    shown = re.fullmatch(r"(\S+)% (\w+) \+ (\S+)% (\w+)", cell)
+    assert (shown[2], shown[4]) == (name(left), name(right)), (x, cell)
+    assert rounds_to(shown[1], 100 * (right - x) / (right - left)), (x, cell)
+    assert rounds_to(shown[3], 100 * (x - left) / (right - left)), (x, cell)
+
+
 def check_against_fractions(seed):
     rng = random.Random(seed)
     methods = [random_rows(rng, method) for method in ("PBE", "SCAN", "PBE")]
@@ -103,9 +113,11 @@ def check_against_fractions(seed):
     points = [formation_energies(rows) for rows in methods]
     combined = findings(sum(points, []))
     assert [row[0] for row in verdicts] == [name(x) for x in combined], seed
-    for row, (energy, distance) in zip(verdicts, combined.values()):
+    for row, (x, (energy, distance)) in zip(verdicts, combined.items()):
         assert rounds_to(row[2], energy) and rounds_to(row[3], distance), (seed, row)
         assert row[4] == ("unstable" if distance else "stable"), (seed, row)
+        if distance:
+            check_products(row[5], x, combined)
 
     by_method = [findings(own) for own in points]
     disputed = []

@@ -16,7 +16,11 @@ test "an alloy is measured against the lowest structure of each pure metal, atom
 }
 
 test "no pure metal is borrowed from another method, or from the same name in the other database" {
-  other = each(Method { database: :a, name: "SCAN" }, Method { database: :b, name: "PBE" })
+  other = each(
+    Method { database: :a, name: "SCAN" },
+    Method { database: :a, name: "pbe" },
+    Method { database: :b, name: "PBE" },
+  )
   (own, missing) = each(("Pt", "Al"), ("Al", "Pt"))
   entries = [entry_of(pbe, "PtAl", -120), entry_of(pbe, own, -60), entry_of(other, missing, -40)]
   expect formation_energies(entries)[0] is none

@@ -40,6 +40,40 @@ test "a formula's name reads back as that formula" (formula: Formula) {
   expect parse(formula.name("Al"), "Al") == formula
 }
 
+// P and Pd begin as Pt does.
+table Element | symbol: Str {
+  platinum    | "Pt"
+  partner     | "Pd"
+  third       | "P"
+}
+
+type TermCount = Int where 1 <= it <= 120
+data Term { element: Element, count: TermCount, writes_a_one: Bool, has_space: Bool }
+
+test "a formula's terms add up, however they're written" (first: Term, rest: List<Term>) {
+  terms = [first] + rest
+  var text = ""
+  for written in terms {
+    text.add(written.element.symbol)
+    if written.count > 1 or written.writes_a_one { text.add("{written.count}") }
+    if written.has_space { text.add(" ") }
+  }
+
+  atoms = Element.all.map(element => terms.sum(written => if written.element == element {
+    Int(written.count)
+  } else {
+    0
+  }))
+
+  expected: Formula? = if atoms[2] > 0 {
+    none
+  } else {
+    Formula { platinum: atoms[0], partner: atoms[1] }
+  }
+
+  expect parse(text, "Pd") == expected
+}
+
 test "no text makes the parser panic" (text: Text) {
   _ = parse(text, "Al") catch _ { none }
 }

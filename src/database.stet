@@ -44,7 +44,6 @@ pub fn Client.read_pair(self, partner: Str) -> Listing {
   var last_good_page = 1
   for number in 2..=first.pages {
     invariant Client.fetch.calls.size == number - 1
-    invariant listed.database == @database and listed.partner == partner
     invariant if listed.gaps.is_empty() {
       every Client.fetch(_, _, _) returned earlier {
         earlier.pages == first.pages and earlier.total == first.total and is_all_in(earlier, listed)

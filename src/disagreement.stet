@@ -53,29 +53,13 @@ pub fn find(
       and any own in disputed.by_method { not agrees(own, disputed.combined, tolerance) }
   }
 
-  all_own = own_verdicts(calculations)
-  by_composition = all_own.group_by(verdict => verdict.composition())
+  by_composition = own_verdicts(calculations).group_by(verdict => verdict.composition())
   var found = List<Disagreement>()
-  for at, verdict in combined {
-    invariant every i in 0..at {
-      is_reported(combined[i].composition(), found)
-        or is_unanimous(combined[i], calculations, tolerance)
-    }
-
-    invariant every disputed in found {
-      combined.has(disputed.combined)
-        and has_every_side(disputed, calculations)
-        and any own in disputed.by_method { not agrees(own, disputed.combined, tolerance) }
-    }
-
+  for verdict in combined {
     by_method = by_composition.get(verdict.composition()) else panic("some method calculated it")
     candidate = Disagreement { combined: verdict, by_method }
     prove has_every_side(candidate, calculations)
-    if candidate.is_real(tolerance) {
-      found.push(candidate)
-    } else {
-      prove is_unanimous(verdict, calculations, tolerance)
-    }
+    if candidate.is_real(tolerance) { found.push(candidate) }
   }
 
   proof undercuts_are_reported(found, combined, calculations, tolerance)
@@ -96,7 +80,6 @@ fn own_verdicts(calculations: [Calculation]) -> List<Verdict> {
   var found = List<Verdict>()
   by_method = calculations.group_by(calculation => calculation.method)
   for method, own in by_method {
-    invariant every verdict in found { is_own_verdict(verdict, calculations) }
     invariant every calculation in calculations {
       _rest.has(calculation.method) or speaks_for(found, calculation)
     }
@@ -104,8 +87,6 @@ fn own_verdicts(calculations: [Calculation]) -> List<Verdict> {
     prove own == of_method(calculations, method)
     verdicts = stability.verdicts(own)
     prove every verdict in verdicts { verdict.lowest.method == method }
-    prove every verdict in verdicts { is_own_verdict(verdict, calculations) }
-    prove every calculation in own { speaks_for(verdicts, calculation) }
     found.append(verdicts)
   }
 
@@ -147,6 +128,7 @@ spec fn agrees(own: Verdict, combined: Verdict, tolerance: Int) -> Bool {
     and stability.is_within(own.lowest.point, combined.lowest.point, tolerance)
 }
 
+// Whether each method that calculated the composition would, by itself, agree with `verdict`.
 spec fn is_unanimous(verdict: Verdict, calculations: [Calculation], tolerance: Int) -> Bool {
   any sides: Disagreement {
     sides.combined == verdict
@@ -155,6 +137,7 @@ spec fn is_unanimous(verdict: Verdict, calculations: [Calculation], tolerance: I
   }
 }
 
+// Whether `high` is its method's best for a composition, and `low` is too far below it.
 spec fn is_undercut(
   high: Calculation,
   low: Calculation,

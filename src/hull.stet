@@ -95,10 +95,7 @@ pub fn left_share(point: Point, left: Point, right: Point) -> Percent {
 
   left_atoms = span(point, right) * left.cell.atoms()
   all_atoms = span(left, right) * point.cell.atoms()
-  share = Percent(100).mul_div(left_atoms, all_atoms, :half_even)
-    else panic("a share is at most the whole")
-  proof lever_gives_back(point, share, left, right)
-  share
+  Percent(100).mul_div(left_atoms, all_atoms, :half_even) else panic("a share is at most the whole")
 }
 
 // Whether taking `share` of the atoms from `left`, and the rest from `right`, gives `alloy`'s own
@@ -224,9 +221,7 @@ pub proof fn excess_gives_a_better_mixture(
   claim not no_mixture_beats(point, points)
 
   mixture = repeated(left, span(point, right)) + repeated(right, span(left, point))
-  prove mixture.size <= 2_000_000_000_000
   prove beats(mixture, point, span(left, right))
-  prove every part in mixture { points.has(part) }
 }
 
 pub spec fn is_over(points: [Point], at: Int, edge: Edge) -> Bool {

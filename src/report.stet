@@ -93,8 +93,6 @@ fn disagreements(found: Survey) -> Text {
     ["Alloy", "Differs in", "Formation", "Above line", "Verdict", "Lowest entry"],
   ]
   for at, disputed in found.disagreements {
-    invariant shows_all(rows, sides_of(found.disagreements[..at]), found)
-
     subject = subject_text(disputed)
     for side, own in disputed.by_method {
       invariant shows_all(

@@ -46,6 +46,8 @@ const pure_partner = Point { cell: Formula { platinum: 0, partner: 1 }, energy: 
 pub fn verdicts(calculations: [Calculation]) -> List<Verdict> {
   claim has_one_for_each_composition(result, calculations)
   claim every verdict in result { is_lowest(verdict.lowest, calculations) }
+
+  // A mixture may have any number of the entries and the pure metals, in any amounts.
   claim every verdict in result {
     verdict.is_stable() == hull.no_mixture_beats(verdict.lowest.point, all_points(calculations))
   }

@@ -37,7 +37,7 @@ proof fn gcd_scales(cell: Formula, scale: Int) {
 
   scaling_keeps_divisors(cell.platinum, small, scale)
   scaling_keeps_divisors(cell.partner, small, scale)  // So `small * scale` divides both counts.
-  prove large % (small * scale) == 0
+  prove large % (small * scale) == 0  // And so it divides their greatest common divisor.
 
   scaling_keeps_divisors(cell.platinum, unscaled, scale)
   scaling_keeps_divisors(cell.partner, unscaled, scale)

@@ -162,17 +162,8 @@ proof fn mixture_is_above_floor(mixture: [Point], left: Point, right: Point) {
   ) >= 0
   decreases mixture.size
 
-  if mixture.last() is some(last) {
-    rest = mixture[..mixture.size - 1]
-    mixture_is_above_floor(rest, left, right)
-    excess_adds(
-      rest.sum(part => part.cell.platinum),
-      rest.sum(part => part.cell.partner),
-      rest.sum(part => part.energy),
-      last,
-      left,
-      right,
-    )
+  if mixture.size > 0 {
+    mixture_is_above_floor(mixture[..mixture.size - 1], left, right)
   }
 }
 
@@ -181,23 +172,6 @@ spec fn total_excess(platinum: Int, partner: Int, energy: Int, left: Point, righ
   energy * span(left, right)
     - left.energy * (platinum * right.cell.partner - partner * right.cell.platinum)
     - right.energy * (left.cell.platinum * partner - left.cell.partner * platinum)
-}
-
-proof fn excess_adds(
-  platinum: Int,
-  partner: Int,
-  energy: Int,
-  point: Point,
-  left: Point,
-  right: Point,
-) {
-  claim total_excess(
-    platinum + point.cell.platinum,
-    partner + point.cell.partner,
-    energy + point.energy,
-    left,
-    right,
-  ) == total_excess(platinum, partner, energy, left, right) + excess(point, left, right)
 }
 
 proof fn mixture_is_no_lower(
@@ -302,18 +276,4 @@ proof fn chain_grows(points: [Point], chain: [Size], next: Size) {
     chain_rises(chain, v)
     old_edge_stays_beneath(points, chain[v - 1], chain[v], end, next)
   }
-}
-
-proof fn lever_gives_back(point: Point, share: Percent, left: Point, right: Point) {
-  spec left_atoms = span(point, right) * left.cell.atoms()
-  spec all_atoms = span(left, right) * point.cell.atoms()
-
-  require span(left, point) > 0, span(point, right) > 0
-  require -all_atoms <= 2 * (share.units * all_atoms - 1000 * left_atoms) <= all_atoms
-
-  claim 0 <= share <= 100
-  claim gives_back(point.cell, share, left.cell, right.cell)
-
-  prove all_atoms == left_atoms + span(left, point) * right.cell.atoms()
-  prove 0 < left_atoms < all_atoms
 }

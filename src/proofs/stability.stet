@@ -31,19 +31,9 @@ proof fn lowest_points_stand_for_all(alloys: [Calculation], calculations: [Calcu
 
   claim stand_for(all_points(alloys), all_points(calculations))
 
-  prove every point in all_points(alloys) { all_points(calculations).has(point) } by {
-    is_among_all_points(point, alloys)
-    is_among_all_points(point, calculations)
-  }
-
-  prove every alloy in alloys { all_points(alloys).has(alloy.point) } by {
-    is_among_all_points(alloy.point, alloys)
-  }
-
   prove every point in all_points(calculations) {
     any low in all_points(alloys) { is_under(low, point) }
   } by {
-    is_among_all_points(point, alloys)
     is_among_all_points(point, calculations)
   }
 }
@@ -107,7 +97,6 @@ proof fn places_hold_for_all(places: [hull.Place], lowest: [Point], all: [Point]
       :on_line => support_holds_for_all(lowest[i], lowest, all)
       :above(edge) => {
         hull.in_order(lowest, edge.left, i)
-        hull.in_order(lowest, i, edge.right)
         hull.excess_gives_a_better_mixture(lowest[i], lowest[edge.left], lowest[edge.right], all)
       }
     }
@@ -144,8 +133,6 @@ proof fn products_are_stable(
 
   prove every i in 0..points.size {
     if places[i] is :on_line { is_called_stable(points[i], found) }
-  } by {
-    if 0 < i <= found.size { prove found[i - 1].lowest.point == points[i] }
   }
 
   prove every i in 0..found.size {

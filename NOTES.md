@@ -17,12 +17,14 @@
 ## Other rules
 - Of several entries for a composition or a pure metal, the lowest in energy per atom counts. The first wins a tie, with database A before B.
 - An alloy exactly on the line is stable. One that's above it by too little to show is printed as `<0.1`, never `0.0`.
-- Energies are rounded to a billionth of an eV as they're read, and so is a pure metal's energy per atom. Nothing else is rounded before a verdict.
+- Energies are rounded to a billionth of an eV as they're read, and so is a pure metal's energy per atom. Nothing else is rounded before a verdict, or before energies are compared with the tolerance.
+- If several stable compositions are in line, an alloy separates into the nearest on each side.
+- Methods that differ in both verdict and energy are listed as differing in "verdict", with each one's energy beside it.
 - An alloy whose method lacks a pure metal is listed as not measured. That doesn't make the pair provisional.
 - Method names are compared exactly as they're written.
 - A formula is element symbols with whole-number counts, in any order, with or without spaces between terms. An entry with a third element is ignored.
 - An entry is unreadable if a field is missing or null, its formula has fractions, brackets or a count over a million, or its energy is beyond a billion eV. The pair is then provisional, and the rest of the page is used.
 - A pair is also provisional if a page brings nothing new, the listing's size changes while it's read, or its entries don't add up to its total.
-- A page gets 30 s and 16 MiB, and three tries if the connection fails or the status is 429, 500, 502, 503 or 504. A 404 or a redirect is an unreadable page, and not an empty listing.
+- A page gets 30 s and 16 MiB, and three tries if the connection fails or the status is 429, 500, 502, 503 or 504. It may get fewer if the database keeps failing or asks for a long wait. A 404 or a redirect is an unreadable page, and not an empty listing.
 - Reading goes on past a bad page. It stops, for that database and pair, if page 1 is unreadable or after three bad pages in a row.
 - A metal is named by its exact symbol, and metalloids such as Si count. One that's named twice is reported once.

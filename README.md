@@ -43,13 +43,19 @@ If anything for a pair couldn't be read, all its verdicts say "(provisional)", a
 
 ## What's proved, and what's tested
 
-| Proved | Only tested |
-|-|-|
-| An entry is measured against the lowest pure metals of its own method, and is set aside only if one of those is missing. | Reading an entry's method and energy from JSON, and telling a pure metal from an alloy. |
-| Two formulas reduce to one composition exactly when their ratios are the same. | Reading a formula from text. |
-| Among the points given to the hull, one is on the line exactly when separating into any two on either side of it would release no energy. | Choosing each composition's lowest point, and turning its place into a verdict. |
-| Any other point lies between two that are on the line, with no point below the line through them. | The distances and the products' shares in the report. |
-| A listing has a gap if a page fails or isn't reached, and a pair is provisional exactly when either listing has a gap. | Noticing bad, repeated or missing entries, printing the mark, and the exit code. |
-| | Finding disagreements, retrying, and the report's text. |
+The numbers are those of the rules in NOTES.md. Beside each proof is where it stops.
 
-That the hull's points are in order is checked on every call. The tests use fake databases that fail in many ways, and test/databases.py compares the built program with exact fractions and runs it on 200,000 entries. It hasn't been run against a real database.
+| Rule | Proved | Only tested |
+|-|-|-|
+| 1 | Each alloy's entry in either listing is measured against the lowest pure metals of its own method, and is set aside only if one of those is missing. | Reading an entry's method and energy from JSON, and telling which entries are pure metals. |
+| 2 | Two formulas reduce to one composition exactly when their ratios are the same. Each measured composition has exactly one verdict, which comes from its lowest entry. | Reading a formula from text, counting its atoms, and which entry wins a tie. |
+| 3 | An alloy is called stable exactly when no mixture of the measured alloys and the pure metals has the same atoms and less energy, however many it mixes. | That the pure metals are plotted at zero. |
+| 4 | Any other alloy separates into two stable alloys or pure metals, one on each side of it. Its distance is its height above the line between them, rounded up to a billionth of an eV, and no measured alloy is below that line. | That they're the nearest two, if more are in line. |
+| 4 | The products' shares add up to 100%, and give back the alloy's own proportion as nearly as tenths of a percent can. | Writing the names, energies and shares in the report. |
+| 5 | A listing has a gap if a page fails or isn't reached, an entry is unreadable, or the entries don't add up to the total. If it has none, it holds every entry that came, apart from those with a third element. | Which responses and entries count as unreadable, retrying, the other causes of a gap, and that a sound listing has none. |
+| 5 | A pair is provisional exactly when either listing has a gap. Its heading and every verdict in both tables then have the mark. A run that reports exits with 1 if any pair is provisional, and otherwise with 0. | Exit code 2, and that each metal that's named gets one report. |
+| 6 | A composition is reported as a disagreement exactly when a method that measured it would give another verdict by itself, or has its best energy more than the tolerance above the lowest. Every method that measured it then has a row with its own verdict. | Those rows' other columns, and that the heading and the tables are put together and printed. |
+
+The proofs are about runs that finish, and don't rule out a crash. That the hull's points are in order is checked on every call, and arithmetic that overflowed would stop the program.
+
+The tests use fake databases that fail in many ways, and compare verdicts and disagreements with slow searches on generated entries. test/databases.py compares the built program with exact fractions and runs it on 200,000 entries. It hasn't been run against a real database.

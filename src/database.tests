@@ -1,3 +1,5 @@
+import json { Json }
+
 // A page that has one entry for each of `ids`.
 fn page_of(pages: Int, total: Int, ids: [Int]) -> web.SendResult {
   entries = ids.map(id => `{"formula": "Pt", "method": "PBE", "energy": -6, "id": ` + "\"{id}\"}")
@@ -89,4 +91,27 @@ test "more entries than the total are a gap" {
 test "an entry that slips between pages is noticed" {
   expect read_from([page_of(2, 4, [1, 2]), page_of(2, 4, [2, 4])])
     == ("1 2 4", ["the listing's total is 4, but its pages held 3"])
+}
+
+data Stored { id: Text, formula: Text, method: Text = "PBE", energy: F64 }
+data Served is Json { pages: Int, total: Int, entries: List<Stored> }
+
+// One page from a database that holds `stored` when it's asked.
+fn page_from(stored: [Stored], number: Int, page_size: Int) -> web.SendResult {
+  entries = stored.first_items(number * page_size)[min((number - 1) * page_size, stored.size)..]
+  page = Served { pages: stored.size.ceil_div(page_size), total: stored.size, entries }
+  web.reply(200, json.encode(page))
+}
+
+test "an entry that's recalculated between pages doesn't stand in for one that was missed" {
+  platinum = Stored { id: "1", formula: "Pt", energy: -6 }
+  aluminium = Stored { id: "2", formula: "Al", energy: -4 }
+  recalculated = Stored { id: "3", formula: "Pt3Al", energy: -23 }
+  missed = Stored { id: "4", formula: "PtAl", energy: -12 }
+
+  // The database lists its latest change last, so the entry after that one moves up to page 1.
+  first = page_from([platinum, aluminium, recalculated, missed], 1, 3)
+  second = page_from([platinum, aluminium, missed, Stored { ..recalculated, energy: -23.1 }], 2, 3)
+  expect read_from([first, second])
+    == ("1 2 3 3", ["page 2, entry 1: it differs from the one with its id and method on page 1"])
 }

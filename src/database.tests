@@ -115,3 +115,54 @@ test "an entry that's recalculated between pages doesn't stand in for one that w
   expect read_from([first, second])
     == ("1 2 3 3", ["page 2, entry 1: it differs from the one with its id and method on page 1"])
 }
+
+// What a database may do between two pages. Any entries may be revised and moved at once. If one
+// were added as another was removed, no page need show it, which NOTES.md puts to the owner.
+type Change = revise(List<Revision>) | add(u8) | remove(u8)
+data Revision { from: u8, to: u8, has_new_energy: Bool, has_new_cell: Bool }
+
+fn Change.apply(self, edit stored: List<Stored>, new_id: Str) {
+  match self {
+    :add(at) => {
+      stored.insert(at % (stored.size + 1), Stored { id: new_id, formula: "Al", energy: -4 })
+    }
+    :remove(at) => _ = stored.remove(at % stored.size)
+    :revise(revisions) => for revision in revisions {
+      var entry = stored.remove(revision.from % stored.size)
+      if revision.has_new_energy { entry.energy -= 1 }
+      if revision.has_new_cell { entry.formula += "Pt" }
+      stored.insert(revision.to % (stored.size + 1), entry)
+    }
+  }
+}
+
+type FewEntries = Int where 1 <= it <= 8
+type PageSize = Int where 1 <= it <= 3
+
+test "however entries move between pages, a listing with no gap has each of them once" (
+  size: FewEntries,
+  page_size: PageSize,
+  changes: List<Change>,
+) {
+  // Each id has two methods. An entry with a third element is ignored, but counts in the total.
+  original = List.filled_by(size, i => Stored {
+    id: "{i / 2}",
+    formula: if i % 3 == 2 { "PtAlO" } else { "PtAl" },
+    method: if i % 2 == 0 { "PBE" } else { "SCAN" },
+    energy: -11,
+  })
+
+  var stored = copy original, http = web.FakeHttp {}
+  for number in 1..=size.ceil_div(page_size) {
+    http.replies.push(page_from(stored, number, page_size))
+    if changes.get(number - 1) is some(change) { change.apply(edit stored, "new {number}") }
+  }
+
+  listed = with Http = edit http { Client.new(:a, "https://alloys.example").read_pair("Al") }
+  if changes.is_empty() { expect listed.gaps.is_empty() }
+  if listed.gaps.is_empty() {
+    wanted = original.filter(entry => entry.formula == "PtAl")
+    expect listed.entries.map(entry => "{entry.id} {entry.method.name}").sorted()
+      == wanted.map(entry => "{entry.id} {entry.method}").sorted()
+  }
+}

@@ -39,7 +39,7 @@ If anything for a pair couldn't be read, all its verdicts say "(provisional)", a
 
 ## What a database has to serve
 
-`GET ADDRESS/entries?elements=Pt,Al&page=1` returns a page of the calculations that have only those metals, including the pure ones, as in demo/a/entries. Pages count from 1. `pages` and `total` are the numbers of pages and entries in the whole listing. `energy` is in eV, for all the atoms of the formula as it's written. Other fields are ignored. This API is an assumption, and is the first open question in NOTES.md.
+`GET ADDRESS/entries?elements=Pt,Al&page=1` returns a page of the calculations that have only those metals, including the pure ones, as in demo/a/entries. Pages count from 1. `pages` and `total` are the numbers of pages and entries in the whole listing. `energy` is in eV, for all the atoms of the formula as it's written. `id` is text, and with `method` it names one calculation. Other fields are ignored. This API is an assumption, and is the first open question in NOTES.md.
 
 ## What's proved, and what's tested
 

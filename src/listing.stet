@@ -23,6 +23,7 @@ pub type Listing {
   pub readonly gaps: List<Text> = [],  // What may be missing from `entries`, and why.
   pub readonly partner: Text,
   seen: Set<Identity> = Set(),
+  first_pages: Map<(Text, Text), Int> = Map(),  // The page that each id and method first came on.
 }
   // So a repeat can be skipped: it was kept when it first came, or else it left a gap then.
   claim if @gaps.is_empty() {
@@ -81,11 +82,18 @@ fn Listing.add_entry(edit self, raw: json.RawJson, page_number: Int, entry_numbe
 
     if not @seen.add(record.identity()) { return }
     if record.entry(@database, @partner) is some(entry) { @entries.push(entry) }
+
+    // An entry that's revised between pages counts twice, and so could make up for a missed one.
+    first_page = @first_pages.get_or_insert((record.id, record.method), page_number)
+    if first_page != page_number { fail Revised { first_page } }
   } catch e {
     reason: Text = match e {
       json.Error(problem) => "{problem}"
       formula.Problem(problem) => problem.message
       EnergyOutOfRange(_) => "the energy isn't within a billion eV of zero"
+      Revised(revised) => {
+        "it differs from the one with its id and method on page {revised.first_page}"
+      }
     }
 
     @gaps.push("page {page_number}, entry {entry_number}: {reason}")
@@ -93,6 +101,7 @@ fn Listing.add_entry(edit self, raw: json.RawJson, page_number: Int, entry_numbe
 }
 
 type EnergyOutOfRange {}
+type Revised { first_page: Int }
 
 // Returns none if the formula has a third element.
 fn Record.entry(self, database: Database, partner: Str) -> Entry? {

@@ -47,7 +47,7 @@ test "a repeat counts once, but one id may have several methods" {
 test "an entry that differs in any field that matters isn't a repeat" {
   (from, to) = each(("b-1", "b-2"), ("Al2Pt6", "AlPt3"), ("PBE", "pbe"), ("-49.25", "-49.5"))
   listing = listing_of([good, good.replace(from, to)])
-  expect listing.entries.size == 2 and listing.received() == 2
+  expect listing.entries.size == 2 and listing.received() == 2 and listing.gaps.is_empty()
 }
 
 test "an unreadable entry that's repeated counts once, and is still a gap" {

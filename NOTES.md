@@ -26,6 +26,6 @@
 - An entry is unreadable if a field is missing or null, its formula has fractions, brackets or a count over a million, or its energy is beyond a billion eV. The pair is then provisional, and the rest of the page is used.
 - A pair is also provisional if a page brings nothing new, the listing's size changes while it's read, or its entries don't add up to its total.
 - So is a pair for which an id and method come again on a later page, with another formula or energy. Both versions are used. On one page, they're just two entries.
-- A page gets 30 s and 16 MiB, and three tries if the connection fails or the status is 429, 500, 502, 503 or 504. It may get fewer if the database keeps failing or asks for a long wait. A 404 or a redirect is an unreadable page, and not an empty listing.
+- A page gets 16 MiB, and three tries of 30 s if it times out, the connection fails or the status is 429, 500, 502, 503 or 504. It gets fewer if the database keeps failing, asks for over about a minute and a half of waiting, or cuts off a page whose length it didn't give. A 404 or a redirect is an unreadable page, and not an empty listing.
 - Reading goes on past a bad page. It stops, for that database and pair, if page 1 is unreadable or after three bad pages in a row.
 - A metal is named by its exact symbol, and metalloids such as Si count. One that's named twice is reported once.

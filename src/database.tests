@@ -31,6 +31,13 @@ test "a busy or failing database gets three tries, and no more" {
   expect read_from([busy, busy, busy]).1.size == 1
 }
 
+test "a database that asks for a minute's wait gets it, and one that asks for two leaves a gap" {
+  started = Clock.now()
+  expect read_from([web.reply(429, "", [("retry-after", "60")]), page_of(1, 1, [1])]) == ("1", [])
+  expect Clock.now() - started >= 60s
+  expect read_from([web.reply(429, "", [("retry-after", "120")])]).1.size == 1
+}
+
 test "a refusal or a redirect is a gap at once, even if it comes with a page" {
   empty_page = `{"pages": 1, "total": 0, "entries": []}`
   reply = web.reply(each(301, 302, 307, 400, 403, 404, 501), empty_page, [("location", "/moved")])

@@ -37,8 +37,9 @@ fn Entry.is_pure(self, metal: Metal) -> Bool {
   }
 }
 
-// Rounding a reference only tilts its method's whole plot, which moves no alloy off the line.
-// Rounding it up also keeps on the line an alloy that ties with a mixture of that pure metal.
+// Rounding a reference tilts its method's whole plot, which moves no alloy off that method's own
+// line, but can break an exact tie with another method. Rounding it up keeps on the line an alloy
+// that ties with a mixture of that pure metal.
 fn Entry.energy_per_atom(self) -> RawEnergy {
   claim (result - 1) * @cell.atoms() < @energy <= result * @cell.atoms()
 

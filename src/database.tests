@@ -1,4 +1,4 @@
-import json { Json }
+import ./samples { Record, page_holding }
 
 // A page that has one entry for each of `ids`.
 fn page_of(pages: Int, total: Int, ids: [Int]) -> web.SendResult {
@@ -100,25 +100,19 @@ test "an entry that slips between pages is noticed" {
     == ("1 2 4", ["the listing's total is 4, but its pages held 3"])
 }
 
-data Stored { id: Text, formula: Text, method: Text = "PBE", energy: F64 }
-data Served is Json { pages: Int, total: Int, entries: List<Stored> }
-
-// One page from a database that holds `stored` when it's asked.
-fn page_from(stored: [Stored], number: Int, page_size: Int) -> web.SendResult {
-  entries = stored.first_items(number * page_size)[min((number - 1) * page_size, stored.size)..]
-  page = Served { pages: stored.size.ceil_div(page_size), total: stored.size, entries }
-  web.reply(200, json.encode(page))
+fn page_from(stored: [Record], number: Int, page_size: Int) -> web.SendResult {
+  web.reply(200, page_holding(stored, number, page_size))
 }
 
 test "an entry that's recalculated between pages doesn't stand in for one that was missed" {
-  platinum = Stored { id: "1", formula: "Pt", energy: -6 }
-  aluminium = Stored { id: "2", formula: "Al", energy: -4 }
-  recalculated = Stored { id: "3", formula: "Pt3Al", energy: -23 }
-  missed = Stored { id: "4", formula: "PtAl", energy: -12 }
+  platinum = Record { id: "1", formula: "Pt", energy: -6 }
+  aluminium = Record { id: "2", formula: "Al", energy: -4 }
+  recalculated = Record { id: "3", formula: "Pt3Al", energy: -23 }
+  missed = Record { id: "4", formula: "PtAl", energy: -12 }
 
   // The database lists its latest change last, so the entry after that one moves up to page 1.
   first = page_from([platinum, aluminium, recalculated, missed], 1, 3)
-  second = page_from([platinum, aluminium, missed, Stored { ..recalculated, energy: -23.1 }], 2, 3)
+  second = page_from([platinum, aluminium, missed, Record { ..recalculated, energy: -23.1 }], 2, 3)
   expect read_from([first, second])
     == ("1 2 3 3", ["page 2, entry 1: it differs from the one with its id and method on page 1"])
 }
@@ -128,10 +122,10 @@ test "an entry that's recalculated between pages doesn't stand in for one that w
 type Change = revise(List<Revision>) | add(u8) | remove(u8)
 data Revision { from: u8, to: u8, has_new_energy: Bool, has_new_cell: Bool }
 
-fn Change.apply(self, edit stored: List<Stored>, new_id: Str) {
+fn Change.apply(self, edit stored: List<Record>, new_id: Str) {
   match self {
     :add(at) => {
-      stored.insert(at % (stored.size + 1), Stored { id: new_id, formula: "Al", energy: -4 })
+      stored.insert(at % (stored.size + 1), Record { id: new_id, formula: "Al", energy: -4 })
     }
     :remove(at) => _ = stored.remove(at % stored.size)
     :revise(revisions) => for revision in revisions {
@@ -152,7 +146,7 @@ test "however entries move between pages, a listing with no gap has each of them
   changes: List<Change>,
 ) {
   // Each id has two methods. An entry with a third element is ignored, but counts in the total.
-  original = List.filled_by(size, i => Stored {
+  original = List.filled_by(size, i => Record {
     id: "{i / 2}",
     formula: if i % 3 == 2 { "PtAlO" } else { "PtAl" },
     method: if i % 2 == 0 { "PBE" } else { "SCAN" },

@@ -2,7 +2,7 @@
 import server/scenarios {
   CommandResult, FakeResponse, PeerRequest, Peers, peer_address, run_command, set_peer,
 }
-import ./samples { Row, listing_of, page_json, rows_a, rows_b }
+import ./samples { Record, Row, listing_of, page_holding, page_json, records_of, rows_a, rows_b }
 
 with scenarios
 
@@ -174,5 +174,62 @@ test "both databases have to be named" {
   scenarios.run(main, autostart: false, settings: ["DATABASE_{named}_URL=http://a.example"], () => {
     expect run_command("Al")
       == CommandResult { exit_code: 2, stderr: "platinum: DATABASE_{missing}_URL isn't set\n" }
+  })
+}
+
+// Each database gives its replies in order, whatever it's asked, and then has empty listings.
+shared type Scripted {
+  replies: Map<Text, List<FakeResponse>> = Map(),
+  requests: List<PeerRequest> = [],
+}
+
+fn Scripted.script(edit self, peer: Str, replies: [FakeResponse]) { @replies[peer] = replies }
+
+// Returns what a database was asked for, as in "Pt,Al 1; Pt,Al 2".
+fn Scripted.asked_of(self, peer: Str) -> Text {
+  @requests.filter(request => request.peer == peer).map(page_name).join("; ")
+}
+
+fn page_name(request: PeerRequest) -> Text { request.query.values().join(" ") }
+
+Scripted is Peers {
+  fn respond(edit self, request: PeerRequest) -> FakeResponse {
+    earlier = @requests.count(other => other.peer == request.peer)
+    @requests.push(request)
+    @replies.get(request.peer)?.get(earlier) else FakeResponse { body: page_json([], 1, 1) }
+  }
+}
+
+fn pages_of(stored: [Record], page_size: Int) -> List<FakeResponse> {
+  List.filled_by(stored.size.ceil_div(page_size), i => {
+    FakeResponse { body: page_holding(stored, i + 1, page_size) }
+  })
+}
+
+fn heading_of(output: Str) -> Str { output.cut('\n').0 }
+
+// For the report of one pair.
+fn gaps_of(output: Str) -> List<Str> { (output.cut_text("Couldn't be read:\n").1 else "").lines() }
+
+// Only PtAl is stable.
+const six_entries: List<Record> = records_of([
+  ("PBE", "Pt", -6.0),
+  ("PBE", "Al", -4.0),
+  ("PBE", "PtAl3", -18.4),
+  ("PBE", "Pt3Al", -23.2),
+  ("PBE", "PtAl", -12.0),
+  ("PBE", "PtAl2", -14.3),
+])
+
+test "swapping an entry between pages makes the pair provisional" with Peers = Scripted {} {
+  added = Record { id: "e7", formula: "PtAl5", energy: -26.3 }
+  earlier = pages_of(six_entries, 4)
+  later = pages_of(six_entries.filter(entry => entry.id != "e3") + [added], 4)
+  with_databases(() => {
+    Peers.script("a", [earlier[0], later[1], later[0], later[1]])
+    run = run_command("Al")
+    expect heading_of(run.stdout) == "Pt-Al: stable at Pt3Al, PtAl3 (provisional)"
+    expect gaps_of(run.stdout) == ["database A, the listing changed between two readings"]
+    expect run.exit_code == 1
   })
 }

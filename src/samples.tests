@@ -6,19 +6,25 @@ import ./listing { Listing }
 // A method, a formula and a raw energy in eV.
 pub type Row = (Text, Text, F64)
 
-data Record { id: Text, method: Text, formula: Text, energy: F64 }
+pub data Record { id: Text, method: Text = "PBE", formula: Text, energy: F64 }
 data Page is Json { pages: Int, total: Int, entries: List<Record> }
 
-// One page of a listing. A row's id is its position, counting from 1.
-pub fn page_json(rows: [Row], number: Int, page_size: Int) -> Text {
-  var entries = List<Record>()
-  for i, (method, formula, energy) in rows {
-    if i / page_size + 1 == number {
-      entries.push(Record { id: "e{i + 1}", method, formula, energy })
-    }
-  }
+// A row's id is its position, counting from 1.
+pub fn records_of(rows: [Row]) -> List<Record> {
+  List.filled_by(rows.size, i => {
+    (method, formula, energy) = rows[i]
+    Record { id: "e{i + 1}", method, formula, energy }
+  })
+}
 
-  json.encode(Page { pages: rows.size.ceil_div(page_size), total: rows.size, entries })
+// One page from a database that holds `stored` when it's asked.
+pub fn page_holding(stored: [Record], number: Int, page_size: Int) -> Text {
+  entries = stored.first_items(number * page_size)[min((number - 1) * page_size, stored.size)..]
+  json.encode(Page { pages: stored.size.ceil_div(page_size), total: stored.size, entries })
+}
+
+pub fn page_json(rows: [Row], number: Int, page_size: Int) -> Text {
+  page_holding(records_of(rows), number, page_size)
 }
 
 pub fn listing_of(database: Database, rows: [Row]) -> Listing {

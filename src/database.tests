@@ -1,3 +1,4 @@
+import json
 import ./samples { Record, page_holding }
 
 // A page that has one entry for each of `ids`.
@@ -117,12 +118,13 @@ test "an entry that's recalculated between pages doesn't stand in for one that w
     == ("1 2 3 3", ["page 2, entry 1: it differs from the one with its id and method on page 1"])
 }
 
-// What a database may do between two pages. Any entries may be revised and moved at once. If one
-// were added as another was removed, no page need show it, which NOTES.md puts to the owner.
+// What a database may do between two pages. Any entries may be revised and moved at once.
 type Change = revise(List<Revision>) | add(u8) | remove(u8)
 data Revision { from: u8, to: u8, has_new_energy: Bool, has_new_cell: Bool }
 
 fn Change.apply(self, edit stored: List<Record>, new_id: Str) {
+  if stored.is_empty() and self is not :add(_) { return }
+
   match self {
     :add(at) => {
       stored.insert(at % (stored.size + 1), Record { id: new_id, formula: "Al", energy: -4 })
@@ -140,19 +142,22 @@ fn Change.apply(self, edit stored: List<Record>, new_id: Str) {
 type FewEntries = Int where 1 <= it <= 8
 type PageSize = Int where 1 <= it <= 3
 
-test "however entries move between pages, a listing with no gap has each of them once" (
-  size: FewEntries,
-  page_size: PageSize,
-  changes: List<Change>,
-) {
-  // Each id has two methods. An entry with a third element is ignored, but counts in the total.
-  original = List.filled_by(size, i => Record {
+// Each id has two methods. An entry with a third element is ignored, but counts in the total.
+fn varied_entries(size: FewEntries) -> List<Record> {
+  List.filled_by(size, i => Record {
     id: "{i / 2}",
     formula: if i % 3 == 2 { "PtAlO" } else { "PtAl" },
     method: if i % 2 == 0 { "PBE" } else { "SCAN" },
     energy: -11,
   })
+}
 
+test "however entries move between pages, a listing with no gap has each of them once" (
+  size: FewEntries,
+  page_size: PageSize,
+  changes: List<Change>,
+) {
+  original = varied_entries(size)
   var stored = copy original, http = web.FakeHttp {}
   for number in 1..=size.ceil_div(page_size) {
     http.replies.push(page_from(stored, number, page_size))
@@ -165,5 +170,40 @@ test "however entries move between pages, a listing with no gap has each of them
     wanted = original.filter(entry => entry.formula == "PtAl")
     expect listed.entries.map(entry => "{entry.id} {entry.method.name}").sorted()
       == wanted.map(entry => "{entry.id} {entry.method}").sorted()
+  }
+}
+
+// Whether `listed` has just what it would if all of `stored` had come at once, in any order.
+fn is_whole(listed: Listing, stored: [Record]) -> Bool {
+  var whole = Listing.new(:a, "Al")
+  whole.add_page(1, json.decode<Page>(page_holding(stored, 1, stored.size + 1)))
+  listed.entries.size == whole.entries.size
+    and whole.entries.all(entry => listed.entries.has(entry))
+}
+
+type FewRequests = Int where 1 <= it <= 16
+
+test "a listing that changes once, in any way, has a gap or is whole as it was before or after" (
+  size: FewEntries,
+  page_size: PageSize,
+  changes: List<Change>,
+  requests_before_change: FewRequests,
+) {
+  earlier = varied_entries(size)
+  var later = copy earlier
+  for i, change in changes { change.apply(edit later, "new {i}") }
+
+  // These are the replies to a client that goes through the pages again and again.
+  var http = web.FakeHttp {}
+  for request in 0..40 {
+    stored = if request < requests_before_change { earlier } else { later }
+    http.replies.push(page_from(stored, request % size.ceil_div(page_size) + 1, page_size))
+  }
+
+  listed = with Http = edit http { Client.new(:a, "https://alloys.example").read_pair("Al") }
+  if listed.gaps.is_empty() {
+    expect is_whole(listed, earlier) or is_whole(listed, later)
+  } else {
+    expect later != earlier and http.sent.size > requests_before_change
   }
 }

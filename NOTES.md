@@ -5,7 +5,6 @@
 - **Is "PBE" in one database the same method as "PBE" in the other?** Taken as no. Databases use different codes and settings under one name, which shifts raw energies by more than the differences that decide stability. So a method is a database and a name together.
 - **One line for all methods, or one each?** The verdicts come from one line beneath all the formation energies, which favours whichever method binds most strongly. So each method's own line is drawn too, and any verdict that it would change is reported as a disagreement. A method whose only pure metal is a poor structure, such as a lone atom, can still push every other method's alloys off the line. Should some methods be left out?
 - **How far apart may two methods be before they disagree?** Taken as 25 meV per atom, about the thermal energy at room temperature. `--tolerance` changes it.
-- **Can a database change while it's read?** Taken as rarely. If one entry is withdrawn and another added between two pages, the total stays the same, and a third entry can be missed with no provisional mark. Reading every listing twice would catch that, with twice the requests.
 - **Should an alloy that couldn't be measured make its pair provisional?** Taken as no, since every page was read. It's listed under the tables, but the heading may still say "only the pure metals are stable", with exit code 0.
 - **Do exact ties between methods matter?** Taken as no. A pure metal's energy per atom is rounded to a billionth of an eV. So an alloy exactly on another method's line can be "unstable" by `<0.1`, and methods exactly the tolerance apart can disagree. Exact fractions would need wider arithmetic, and the hull proved again.
 - **How long is a struggling database worth waiting for?** Taken as three tries a page at most (see below). One that asks for two minutes' wait isn't waited for: its next pages are asked for at once, and the pair is provisional. One that stalls costs 90 s for each metal.
@@ -17,6 +16,7 @@
 4. Any other alloy separates into two stable compositions, one on each side of it, and its distance is measured to the line between them.
 5. If any page for a pair of metals couldn't be read, every verdict for that pair is marked provisional.
 6. A disagreement between methods is never hidden by combining them.
+7. If a listing changes once while it's read, its pair is either provisional, or gets the verdicts of the whole listing as it was before or after.
 
 ## Other rules
 - Of several entries for a composition or a pure metal, the lowest in energy per atom counts. The first wins a tie, with database A before B.
@@ -30,6 +30,7 @@
 - An entry is unreadable if a field is missing, null, blank or of the wrong type (such as a number for `id`), its formula has fractions, brackets or a count over a million, or its energy is beyond a billion eV. The pair is then provisional, and the rest of the page is used.
 - A pair is also provisional if a page brings nothing new, the listing's size changes while it's read, or its entries don't add up to its total.
 - So is a pair for which an id and method come again on a later page, with another formula or energy. Both versions are used. On one page, they're just two entries.
+- Two readings are compared by each entry's id, method, formula as it's written, and energy before it's rounded. Entries with a third element count. Order, page breaks and other fields don't. They aren't compared if the second has a gap.
 - A page gets 16 MiB, and three tries of 30 s if it times out, the connection fails or the status is 429, 500, 502, 503 or 504. It gets fewer if the database keeps failing, asks for over about a minute and a half of waiting, or cuts off a page whose length it didn't give. A 404 or a redirect is an unreadable page, and not an empty listing.
 - Reading goes on past a bad page. It stops, for that database and pair, if page 1 is unreadable or after three bad pages in a row.
 - A metal is named by its exact symbol, and metalloids such as Si count. One that's named twice is reported once.

@@ -35,6 +35,8 @@ It prints:
 
 Methods disagree if one would give another verdict by itself, or if their formation energies are over 25 meV per atom apart. `--tolerance MEV` changes that figure.
 
+A listing of more than one page is read twice, unless the first reading has a gap. The verdicts come from the first reading alone, and are provisional if the second has a gap or holds other entries. That catches any one change while it's read. Two readings can still miss an entry if the listing changes more than once and both go wrong alike, as when an entry is swapped for another, swapped back before the second reading and then swapped again. Nor can they show an entry that's left out of both the pages and the total each time, or a change after the last page.
+
 If anything for a pair couldn't be read, all its verdicts say "(provisional)", and the report lists what's missing. The exit code is 0 if everything was read, 1 if any pair is provisional, and 2 for a wrong command line or address.
 
 ## What a database has to serve
@@ -58,6 +60,6 @@ The numbers are those of the rules in NOTES.md. Beside each proof is where it st
 
 The proofs are about runs that finish, and don't rule out a crash. That the hull's points are in order is checked on every call, and arithmetic that overflowed would stop the program.
 
-They're also about the entries that came, with energies and pure metals rounded to a billionth of an eV. That rounding can break an exact tie between methods, and a database that swaps one entry for another while it's read can hide a third with no mark. Both are open questions in NOTES.md.
+They're also about the entries that came, with energies and pure metals rounded to a billionth of an eV. That rounding can break an exact tie between methods.
 
 The tests use fake databases that fail in many ways or change between pages, and compare verdicts and disagreements with slow searches on generated entries. test/databases.py compares the built program with exact fractions and runs it on 200,000 entries. It hasn't been run against a real database.

@@ -15,6 +15,40 @@ pub fn Client.new(database: Database, url: Url) -> Client {
 
 // Reads as much as it can of what the database has for platinum and `partner`.
 pub fn Client.read_pair(self, partner: Str) -> Listing {
+  claim result.database == @database and result.partner == partner
+
+  // If there's no gap, then no reading had one, they all held the same entries, and a listing of
+  // several pages was read twice.
+  claim before Client.read_once(_, metal) { metal == partner }
+  claim any Client.read_once(_, _) returned reading { reading.entries == result.entries }
+  claim if result.gaps.is_empty() {
+    every Client.read_once(_, _) returned reading {
+      reading.gaps.is_empty() and reading.has_same_entries(result)
+    }
+  }
+
+  claim if result.gaps.is_empty() {
+    every Client.read_once(_, _) returned reading {
+      reading.page_count <= 1 or Client.read_once.calls.size == 2
+    }
+  }
+
+  var listed = @read_once(partner)
+
+  // If one entry is withdrawn and another added between two pages, a third is missed, and no page
+  // shows it.
+  if listed.gaps.is_empty() and listed.page_count > 1 {
+    second = @read_once(partner)
+    for gap in second.gaps { listed.add_gap("second reading, {gap}") }
+    if second.gaps.is_empty() and not second.has_same_entries(listed) {
+      listed.add_gap("the listing changed between two readings")
+    }
+  }
+
+  listed
+}
+
+fn Client.read_once(self, partner: Str) -> Listing {
   // A page that fails leaves a gap, and so does stopping short of the last page.
   claim if Client.fetch failed _ { not result.gaps.is_empty() }
   claim if result.gaps.is_empty() {
@@ -29,6 +63,7 @@ pub fn Client.read_pair(self, partner: Str) -> Listing {
     }
   }
 
+  claim if result.gaps.is_empty() { result.page_count == Client.fetch.calls.size }
   claim before Client.fetch(_, metal, number) {
     metal == partner and number == Client.fetch.calls.size + 1
   }
@@ -44,6 +79,7 @@ pub fn Client.read_pair(self, partner: Str) -> Listing {
   var last_good_page = 1
   for number in 2..=first.pages {
     invariant Client.fetch.calls.size == number - 1
+    invariant if listed.gaps.is_empty() { listed.page_count == number - 1 }
     invariant if listed.gaps.is_empty() {
       every Client.fetch(_, _, _) returned earlier {
         earlier.pages == first.pages and earlier.total == first.total and is_all_in(earlier, listed)

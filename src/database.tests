@@ -15,9 +15,37 @@ fn read_from(replies: [web.SendResult]) -> (Text, List<Text>) {
   (listed.entries.map(entry => entry.id).join(" "), listed.gaps)
 }
 
-test "every page is read" {
-  expect read_from([page_of(3, 4, [1, 2]), page_of(3, 4, [3]), page_of(3, 4, [4])])
-    == ("1 2 3 4", [])
+test "every page is read, twice" {
+  pages: List<web.SendResult> = [page_of(3, 4, [1, 2]), page_of(3, 4, [3]), page_of(3, 4, [4])]
+  expect read_from(pages + pages) == ("1 2 3 4", [])
+}
+
+test "the second reading may have other page breaks" {
+  expect read_from([page_of(2, 3, [1, 2]), page_of(2, 3, [3]), page_of(1, 3, [3, 1, 2])])
+    == ("1 2 3", [])
+}
+
+test "a second reading has the usual gaps, and adds no entries" {
+  expect read_from([page_of(2, 2, [1]), page_of(2, 2, [2]), page_of(1, 3, [1, 3])])
+    == ("1 2", ["second reading, the listing's total is 3, but its pages held 2"])
+}
+
+test "two readings are compared by id, method, formula and energy, even with a third element" {
+  formula = each("PtAl", "PtAlO")
+  entry = `{"id": "x", "method": "PBE", "energy": -11, "at": 5, "formula": ` + "\"{formula}\"}"
+  (from, to, has_changed) = each(
+    (`"x"`, `"y"`, true),
+    ("PBE", "LDA", true),
+    ("Pt", "Pt2", true),
+    ("-11", "-12", true),
+    ("-11", "-11.0", false),
+    ("5", "6", false),
+  )
+  page = `{"pages": 2, "total": 2, "entries": [` + entry + "]}"
+  first = page_of(2, 2, [1])
+  (_, gaps) =
+    read_from([first, web.reply(200, page), first, web.reply(200, page.replace(from, to))])
+  expect gaps == if has_changed { ["the listing changed between two readings"] } else { [] }
 }
 
 test "an empty listing has no gap" { expect read_from([page_of(each(0, 1), 0, [])]) == ("", []) }
@@ -164,6 +192,7 @@ test "however entries move between pages, a listing with no gap has each of them
     if changes.get(number - 1) is some(change) { change.apply(edit stored, "new {number}") }
   }
 
+  http.replies += copy http.replies  // The second reading is no help if it goes the same way.
   listed = with Http = edit http { Client.new(:a, "https://alloys.example").read_pair("Al") }
   if changes.is_empty() { expect listed.gaps.is_empty() }
   if listed.gaps.is_empty() {

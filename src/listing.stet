@@ -22,6 +22,7 @@ pub type Listing {
   pub readonly entries: List<Entry> = [],
   pub readonly gaps: List<Text> = [],  // What may be missing from `entries`, and why.
   pub readonly partner: Text,
+  pub readonly page_count: Int = 0,  // How many pages have come.
   seen: Set<Identity> = Set(),
   first_pages: Map<(Text, Text), Int> = Map(),  // The page that each id and method first came on.
 }
@@ -39,6 +40,9 @@ pub fn Listing.new(database: Database, partner: Str) -> Listing { Listing { data
 // How many different entries have come, whether or not they could be used.
 pub fn Listing.received(self) -> Size { @seen.size }
 
+// Whether the same entries came, in any order, counting those with a third element.
+pub fn Listing.has_same_entries(self, other: Listing) -> Bool { @seen == other.seen }
+
 pub fn Listing.add_gap(edit self, reason: Str) { @gaps.push(reason) }
 
 pub fn Listing.add_page(edit self, number: Int, page: Page) {
@@ -51,6 +55,7 @@ pub fn Listing.add_page(edit self, number: Int, page: Page) {
     every raw in page.entries { @accounts_for(raw) }
   }
 
+  @page_count += 1
   for index, raw in page.entries {
     invariant @gaps.size >= (old @gaps).size and (old @entries).is_prefix_of(@entries)
     invariant if @gaps.is_empty() {

@@ -233,3 +233,33 @@ test "swapping an entry between pages makes the pair provisional" with Peers = S
     expect run.exit_code == 1
   })
 }
+
+test "a listing that stays the same is read twice, in any order" with Peers = Scripted {} {
+  pages = pages_of(six_entries, 4)
+  with_databases(() => {
+    Peers.script("a", pages + pages + pages + pages_of(six_entries.reversed(), 4))
+    run = run_command("Al")
+    expect heading_of(run.stdout) == "Pt-Al: stable at PtAl" and run.exit_code == 0
+    expect Peers.asked_of("a") == "Pt,Al 1; Pt,Al 2; Pt,Al 1; Pt,Al 2"
+    expect Peers.asked_of("b") == "Pt,Al 1"
+    expect run_command("Al") == run
+  })
+}
+
+test "a gap in the second reading makes the pair provisional" with Peers = Scripted {} {
+  pages = pages_of(six_entries, 4)
+  with_databases(() => {
+    Peers.script("a", pages + [pages[0], FakeResponse { status: 404 }])
+    run = run_command("Al")
+    expect heading_of(run.stdout) == "Pt-Al: stable at PtAl (provisional)" and run.exit_code == 1
+    expect gaps_of(run.stdout) is [gap] and gap.starts_with("database A, second reading, page 2: ")
+  })
+}
+
+test "a listing with a gap isn't read again" with Peers = Scripted {} {
+  with_databases(() => {
+    Peers.script("a", [pages_of(six_entries, 4)[0], FakeResponse { status: 404 }])
+    expect run_command("Al").exit_code == 1
+    expect Peers.asked_of("a") == "Pt,Al 1; Pt,Al 2"
+  })
+}

@@ -263,3 +263,27 @@ test "a listing with a gap isn't read again" with Peers = Scripted {} {
     expect Peers.asked_of("a") == "Pt,Al 1; Pt,Al 2"
   })
 }
+
+test "the heading says that an entry wasn't measured" with Peers = Scripted {} {
+  a = records_of([("PBE", "Pt", -6.0), ("PBE", "Al", -4.0), ("PBE", "Pt3Al", -21.8)])
+  b = records_of([("SCAN", "Pt", -51.0), ("SCAN", "PtAl", -60.5)])
+  with_databases(() => {
+    Peers.script("a", pages_of(a, 4))
+    Peers.script("b", pages_of(b, 4))
+    run = run_command("Al")
+    expect heading_of(run.stdout) == "Pt-Al: only the pure metals are stable; 1 entry not measured"
+    expect run.exit_code == 0
+  })
+}
+
+test "the heading counts unmeasured entries before its provisional mark" with Peers = Scripted {} {
+  b = records_of([("SCAN", "Pt", -51.0), ("SCAN", "PtAl", -60.5), ("SCAN", "Pt2Al2", -121.2)])
+  with_databases(() => {
+    Peers.script("a", [FakeResponse { status: 404 }])
+    Peers.script("b", pages_of(b, 4))
+    run = run_command("Al")
+    expect heading_of(run.stdout)
+      == "Pt-Al: no alloy could be measured; 2 entries not measured (provisional)"
+    expect run.exit_code == 1
+  })
+}

@@ -17,6 +17,11 @@ pub fn text(found: Survey) -> Text {
 
 fn heading(found: Survey) -> Text {
   claim if found.is_provisional() { result.ends_with(" (provisional)\n") }
+  claim match found.unmeasured.size {
+    0 => true
+    1 => ends_with_note(result, "; 1 entry not measured", found)
+    else => ends_with_note(result, "; {found.unmeasured.size} entries not measured", found)
+  }
 
   stable = found.verdicts.filter(verdict => verdict.is_stable())
   names = stable.map(verdict => verdict.composition().name(found.partner))
@@ -29,6 +34,11 @@ fn heading(found: Survey) -> Text {
   }
 
   "Pt-{found.partner}: {marked(summary, found)}\n"
+}
+
+// Whether only the provisional mark comes after `note`.
+spec fn ends_with_note(line: Str, note: Str, found: Survey) -> Bool {
+  line.ends_with(note + if found.gaps.is_empty() { "\n" } else { " (provisional)\n" })
 }
 
 fn marked(finding: Str, found: Survey) -> Text {

@@ -5,7 +5,6 @@
 - **Is "PBE" in one database the same method as "PBE" in the other?** Taken as no. Databases use different codes and settings under one name, which shifts raw energies by more than the differences that decide stability. So a method is a database and a name together.
 - **One line for all methods, or one each?** The verdicts come from one line beneath all the formation energies, which favours whichever method binds most strongly. So each method's own line is drawn too, and any verdict that it would change is reported as a disagreement. A method whose only pure metal is a poor structure, such as a lone atom, can still push every other method's alloys off the line. Should some methods be left out?
 - **How far apart may two methods be before they disagree?** Taken as 25 meV per atom, about the thermal energy at room temperature. `--tolerance` changes it.
-- **Should an alloy that couldn't be measured make its pair provisional?** Taken as no, since every page was read. It's listed under the tables, but the heading may still say "only the pure metals are stable", with exit code 0.
 - **Do exact ties between methods matter?** Taken as no. A pure metal's energy per atom is rounded to a billionth of an eV. So an alloy exactly on another method's line can be "unstable" by `<0.1`, and methods exactly the tolerance apart can disagree. Exact fractions would need wider arithmetic, and the hull proved again.
 - **How long is a struggling database worth waiting for?** Taken as three tries a page at most (see below). One that asks for two minutes' wait isn't waited for: its next pages are asked for at once, and the pair is provisional. One that stalls costs 90 s for each metal.
 
@@ -17,6 +16,7 @@
 5. If any page for a pair of metals couldn't be read, every verdict for that pair is marked provisional.
 6. A disagreement between methods is never hidden by combining them.
 7. If a listing changes once while it's read, its pair is either provisional, or gets the verdicts of the whole listing as it was before or after.
+8. No heading hides that an entry went unmeasured.
 
 ## Other rules
 - Of several entries for a composition or a pure metal, the lowest in energy per atom counts. The first wins a tie, with database A before B.
@@ -24,7 +24,6 @@
 - Energies are rounded to a billionth of an eV as they're read, and a pure metal's energy per atom is rounded up to one. Nothing else is rounded before a verdict, or before energies are compared with the tolerance.
 - If several stable compositions are in line, an alloy separates into the nearest on each side.
 - Methods that differ in both verdict and energy are listed as differing in "verdict", with each one's energy beside it.
-- An alloy whose method lacks a pure metal is listed as not measured.
 - Method names are compared exactly as they're written.
 - A formula is element symbols with whole-number counts, in any order, with or without spaces between terms. An entry with a third element is ignored, unless it's unreadable.
 - An entry is unreadable if a field is missing, null, blank or of the wrong type (such as a number for `id`), its formula has fractions, brackets or a count over a million, or its energy is beyond a billion eV. The pair is then provisional, and the rest of the page is used.

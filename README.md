@@ -14,7 +14,7 @@ Then run:
 
 It prints:
 
-    Pt-Al: stable at Pt3Al, PtAl
+    Pt-Al: stable at Pt3Al, PtAl; 1 entry not measured
 
     Alloy  % Pt  Formation  Above line  Verdict   Separates into            Lowest entry
     Pt3Al  75.0     -700.0         0.0  stable                              A/PBE e3
@@ -34,6 +34,8 @@ It prints:
     PtAl2  B/HSE e6
 
 Methods disagree if one would give another verdict by itself, or if their formation energies are over 25 meV per atom apart. `--tolerance MEV` changes that figure.
+
+An alloy whose method lacks a pure metal is listed as not measured, and the heading counts the rows of that list. They don't make the pair provisional, or change the exit code.
 
 A listing of more than one page is read twice, unless the first reading has a gap. The verdicts come from the first reading alone, and are provisional if the second has a gap or holds other entries. That catches any one change while it's read. Two readings can still miss an entry if the listing changes more than once and both go wrong alike, as when an entry is swapped for another, swapped back before the second reading and then swapped again. Nor can they show an entry that's left out of both the pages and the total each time, or a change after the last page.
 

@@ -143,7 +143,8 @@ test "when one database is out of reach, the other still gives provisional verdi
     set_peer("a", each(:down, :stall, :drop, :status(401)))
     run = run_command("Al")
     expect run.exit_code == 1 and run.stderr == "" and is_all_provisional(run.stdout)
-    expect run.stdout.starts_with("Pt-Al: stable at Pt3Al, Pt2Al, PtAl (provisional)\n")
+    expect heading_of(run.stdout)
+      == "Pt-Al: stable at Pt3Al, Pt2Al, PtAl; 1 entry not measured (provisional)"
     expect run.stdout.contains("database A, page 1 and any after it: ")
   })
 }

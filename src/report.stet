@@ -33,7 +33,13 @@ fn heading(found: Survey) -> Text {
     "stable at {names.join(", ")}"
   }
 
-  "Pt-{found.partner}: {marked(summary, found)}\n"
+  note: Text = match found.unmeasured.size {
+    0 => ""
+    1 => "; 1 entry not measured"
+    else => "; {found.unmeasured.size} entries not measured"
+  }
+
+  "Pt-{found.partner}: {marked(summary + note, found)}\n"
 }
 
 // Whether only the provisional mark comes after `note`.

@@ -8,7 +8,7 @@ fn report_of(a: [Row], b: [Row] = []) -> Text {
 
 test "the sample's report" {
   expect report_of(rows_a, rows_b) == """
-    Pt-Al: stable at Pt3Al, PtAl
+    Pt-Al: stable at Pt3Al, PtAl; 1 entry not measured
 
     Alloy  % Pt  Formation  Above line  Verdict   Separates into            Lowest entry
     Pt3Al  75.0     -700.0         0.0  stable                              A/PBE e3
@@ -33,6 +33,13 @@ test "the sample's report" {
 test "having no alloys isn't reported as having no stable ones" {
   expect report_of([]) == "Pt-Al: no alloy could be measured\n"
   expect report_of(pure_metals) == "Pt-Al: no alloy could be measured\n"
+}
+
+test "the heading counts the rows that are listed as not measured" {
+  count = each(2, 1000)
+  lines = report_of([("HSE", "Pt", -6.0)] + List.filled(count, ("HSE", "PtAl", -11.0))).lines()
+  expect lines[0] == "Pt-Al: no alloy could be measured; {count} entries not measured"
+  expect lines.count(line => line.starts_with("PtAl ")) == count
 }
 
 test "an alloy that's barely unstable isn't shown as on the line" {

@@ -184,7 +184,11 @@ shared type Scripted {
   requests: List<PeerRequest> = [],
 }
 
-fn Scripted.script(edit self, peer: Str, replies: [FakeResponse]) { @replies[peer] = replies }
+// Gives a database new replies, and forgets what it has been asked.
+fn Scripted.script(edit self, peer: Str, replies: [FakeResponse]) {
+  @replies[peer] = replies
+  @requests.retain(request => request.peer != peer)
+}
 
 // Returns what a database was asked for, as in "Pt,Al 1; Pt,Al 2".
 fn Scripted.asked_of(self, peer: Str) -> Text {
@@ -286,5 +290,19 @@ test "the heading counts unmeasured entries before its provisional mark" with Pe
     expect heading_of(run.stdout)
       == "Pt-Al: no alloy could be measured; 2 entries not measured (provisional)"
     expect run.exit_code == 1
+  })
+}
+
+test "a database that refuses every other request is read to the end" with Peers = Scripted {} {
+  more = List.filled_by(94, i => Record { id: "e{i + 7}", formula: "PtAl{i + 4}", energy: -20 })
+  pages = pages_of(six_entries + more, 1)
+  with_databases(() => {
+    Peers.script("a", pages + pages)
+    untroubled = run_command("Al")
+    expect untroubled.exit_code == 0
+
+    Peers.script("a", (pages + pages).flat_map(page => [FakeResponse { status: 429 }, page]))
+    expect run_command("Al") == untroubled
+    expect Peers.requests.count(request => request.peer == "a") == 400
   })
 }

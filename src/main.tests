@@ -306,3 +306,73 @@ test "a database that refuses every other request is read to the end" with Peers
     expect Peers.requests.count(request => request.peer == "a") == 400
   })
 }
+
+// Both databases list one entry to a page, for any metal. A goes round and round its `troubles`,
+// and only serves the page that's asked for where one of those is none.
+shared type Struggling {
+  page_count: Int = 2,
+  troubles: List<FakeResponse?> = [none],
+  turn: Int = 0,
+}
+
+fn Struggling.resize(edit self, page_count: Int) { @page_count = page_count }
+
+fn Struggling.begin(edit self, troubles: [FakeResponse?]) {
+  @troubles = troubles
+  @turn = 0
+}
+
+Struggling is Peers {
+  fn respond(edit self, request: PeerRequest) -> FakeResponse {
+    if request.peer == "a" {
+      trouble = @troubles[@turn % @troubles.size]
+      @turn += 1
+      if trouble is some(response) { return response }
+    }
+
+    metal = request.query.get("elements")?.strip_prefix("Pt,") else panic("no pair was named")
+    number = request.query.get("page")?.to_int() else panic("no page was named")
+    var rows: List<Row> = [("PBE", "Pt", -6.0), ("PBE", metal, -4.0)]
+    for count in 1..=@page_count - 2 {
+      rows.push(("PBE", "Pt{count}{metal}", -6.0 * F64(count) - 5))
+    }
+
+    FakeResponse { body: page_json(rows, number, if request.peer == "a" { 1 } else { rows.size }) }
+  }
+}
+
+// What's worth retrying. A status of 0 drops the connection.
+table Fault   | status: Int | delay_ms: Int {
+  too_many    | 429         | 0
+  internal    | 500         | 0
+  bad_gateway | 502         | 0
+  unavailable | 503         | 0
+  no_gateway  | 504         | 0
+  dropped     | 0           | 0
+  stalled     | 200         | 31_000
+}
+
+fn Fault.response(self) -> FakeResponse { FakeResponse { status: @status, delay_ms: @delay_ms } }
+
+type TwoFaultsAtMost = List<Fault> where it.size <= 2
+type PageCount = Int where 2 <= it <= 12
+
+test "no page is lost that would come by its third try, however many retries came before it" (
+  faults_by_page: List<TwoFaultsAtMost>,
+  page_count: PageCount,
+) with Peers = Struggling {} {
+  var troubles = List<FakeResponse?>()
+  for faults in faults_by_page {
+    for fault in faults { troubles.push(fault.response()) }
+    troubles.push(none)
+  }
+
+  with_databases(() => {
+    Peers.resize(page_count)
+    untroubled = run_command("Al V Ni Co")
+    expect untroubled.exit_code == 0
+
+    Peers.begin(troubles + [none])
+    expect run_command("Al V Ni Co") == untroubled
+  })
+}

@@ -30,6 +30,6 @@
 - A pair is also provisional if a page brings nothing new, the listing's size changes while it's read, or its entries don't add up to its total.
 - So is a pair for which an id and method come again on a later page, with another formula or energy. Both versions are used. On one page, they're just two entries.
 - Two readings are compared by each entry's id, method, formula as it's written, and energy before it's rounded. Entries with a third element count. Order, page breaks and other fields don't. They aren't compared if the second has a gap.
-- A page gets 16 MiB, and three tries of 30 s if it times out, the connection fails or the status is 429, 500, 502, 503 or 504. It gets fewer if the database keeps failing, asks for over about a minute and a half of waiting, or cuts off a page whose length it didn't give. A 404 or a redirect is an unreadable page, and not an empty listing.
+- A page gets 16 MiB, and three tries of 30 s if it times out, the connection fails or the status is 429, 500, 502, 503 or 504, however many retries came before it. It gets fewer if the database asks for over about a minute and a half of waiting, or cuts off a page whose length it didn't give. A 404 or a redirect is an unreadable page, and not an empty listing.
 - Reading goes on past a bad page. It stops, for that database and pair, if page 1 is unreadable or after three bad pages in a row.
 - A metal is named by its exact symbol, and metalloids such as Si count. One that's named twice is reported once.

@@ -9,7 +9,13 @@ const max_bad_pages_in_a_row = 3
 pub type Client { pub readonly database: Database, api: web.Client }
 
 pub fn Client.new(database: Database, url: Url) -> Client {
-  retry = web.Retry { max_attempts: 3, statuses: [429, 500, 502, 503, 504], first_delay: 500ms }
+  retry = web.Retry {
+    max_attempts: 3,
+    statuses: [429, 500, 502, 503, 504],
+    first_delay: 500ms,
+    budget: false,  // A budget would take tries from a page because earlier ones had needed theirs.
+  }
+
   Client { database, api: web.Client { site: web.site(url), timeout: 30s, retry } }
 }
 

@@ -376,3 +376,40 @@ test "no page is lost that would come by its third try, however many retries cam
     expect run_command("Al V Ni Co") == untroubled
   })
 }
+
+fn asking_to_wait(seconds: Int, status: Int = 429) -> FakeResponse {
+  FakeResponse { status, headers: [("retry-after", "{seconds}")] }
+}
+
+fn one_alloy(metal: Str) -> List<Record> {
+  records_of([("PBE", "Pt", -6.0), ("PBE", metal, -4.0), ("PBE", "Pt{metal}", -12.0)])
+}
+
+test "a database that asks for a long wait is left alone" with Peers = Scripted {} {
+  with_databases(() => {
+    Peers.script("a", [asking_to_wait(120)])
+    Peers.script("b", pages_of(one_alloy("Al"), 4) + pages_of(one_alloy("V"), 4))
+    started = Clock.now()
+    run = run_command("Al V")
+    expect Peers.asked_of("a") == "Pt,Al 1"
+    expect Clock.now() - started < 100ms and run.exit_code == 1
+
+    (aluminium, vanadium) = run.stdout.cut_text("\nPt-V: stable at PtV (provisional)\n")
+    expect heading_of(aluminium) == "Pt-Al: stable at PtAl (provisional)"
+    gap = "database A, page 1 and any after it: the database asked for a wait of 120 s"
+    expect gaps_of(aluminium) == [gap] and gaps_of(vanadium else "") == [gap]
+  })
+}
+
+test "a wait that's asked for at the third try holds for the next page" with Peers = Scripted {} {
+  pages = pages_of(six_entries, 2)
+  busy = asking_to_wait(2, 503)
+  with_databases(() => {
+    Peers.script("a", [pages[0], busy, busy, busy, pages[2]])
+    run = run_command("Al")
+    expect Peers.asked_of("a") == "Pt,Al 1; Pt,Al 2; Pt,Al 2; Pt,Al 2; Pt,Al 3"
+    times = Peers.requests.filter(request => request.peer == "a").map(request => request.at)
+    expect times[4] - times[3] >= 2s
+    expect heading_of(run.stdout) == "Pt-Al: stable at PtAl (provisional)" and run.exit_code == 1
+  })
+}

@@ -313,7 +313,11 @@ shared type Struggling {
   page_count: Int = 2,
   troubles: List<FakeResponse?> = [none],
   turn: Int = 0,
+  quiet_until: Moment = Moment.epoch(),
+  b_delay_ms: Int = 0,
 }
+
+fn Struggling.slow_down_b(edit self, delay_ms: Int) { @b_delay_ms = delay_ms }
 
 fn Struggling.resize(edit self, page_count: Int) { @page_count = page_count }
 
@@ -325,9 +329,17 @@ fn Struggling.begin(edit self, troubles: [FakeResponse?]) {
 Struggling is Peers {
   fn respond(edit self, request: PeerRequest) -> FakeResponse {
     if request.peer == "a" {
+      expect request.at >= @quiet_until  // It's never asked for anything during a wait.
+
       trouble = @troubles[@turn % @troubles.size]
       @turn += 1
-      if trouble is some(response) { return response }
+      if trouble is some(response) {
+        if response.headers is [("retry-after", figure)] and figure.to_int() is some(seconds) {
+          @quiet_until = request.at + response.delay_ms * 1ms + seconds * 1s
+        }
+
+        return response
+      }
     }
 
     metal = request.query.get("elements")?.strip_prefix("Pt,") else panic("no pair was named")
@@ -337,7 +349,8 @@ Struggling is Peers {
       rows.push(("PBE", "Pt{count}{metal}", -6.0 * F64(count) - 5))
     }
 
-    FakeResponse { body: page_json(rows, number, if request.peer == "a" { 1 } else { rows.size }) }
+    if request.peer == "a" { return FakeResponse { body: page_json(rows, number, 1) } }
+    FakeResponse { body: page_json(rows, number, rows.size), delay_ms: @b_delay_ms }
   }
 }
 
@@ -352,18 +365,25 @@ table Fault   | status: Int | delay_ms: Int {
   stalled     | 200         | 31_000
 }
 
-fn Fault.response(self) -> FakeResponse { FakeResponse { status: @status, delay_ms: @delay_ms } }
+type ShortWait = Int where 0 <= it <= 96
+data Setback { fault: Fault, wait: ShortWait? }
 
-type TwoFaultsAtMost = List<Fault> where it.size <= 2
+// Only an answer can ask for a wait.
+fn Fault.response(self, wait: Int?) -> FakeResponse {
+  if wait is some(seconds) and @status >= 429 { return asking_to_wait(seconds, @status) }
+  FakeResponse { status: @status, delay_ms: @delay_ms }
+}
+
+type TwoSetbacksAtMost = List<Setback> where it.size <= 2
 type PageCount = Int where 2 <= it <= 12
 
 test "no page is lost that would come by its third try, however many retries came before it" (
-  faults_by_page: List<TwoFaultsAtMost>,
+  setbacks_by_page: List<TwoSetbacksAtMost>,
   page_count: PageCount,
 ) with Peers = Struggling {} {
   var troubles = List<FakeResponse?>()
-  for faults in faults_by_page {
-    for fault in faults { troubles.push(fault.response()) }
+  for setbacks in setbacks_by_page {
+    for setback in setbacks { troubles.push(setback.fault.response(setback.wait)) }
     troubles.push(none)
   }
 
@@ -411,5 +431,31 @@ test "a wait that's asked for at the third try holds for the next page" with Pee
     times = Peers.requests.filter(request => request.peer == "a").map(request => request.at)
     expect times[4] - times[3] >= 2s
     expect heading_of(run.stdout) == "Pt-Al: stable at PtAl (provisional)" and run.exit_code == 1
+  })
+}
+
+type AnyWait = Int where 0 <= it <= 200
+type AnswerSeconds = Int where 0 <= it <= 29
+type Answer = page | refusal(Fault, AnyWait?, AnswerSeconds)
+
+// The rule itself is in `Struggling.respond`. While B is slow, some of A's long waits run out.
+test "no database is asked for anything while it wants to be left alone" (
+  answers: List<Answer>,
+  b_seconds: AnswerSeconds,
+) with Peers = Struggling { page_count: 3 } {
+  troubles: List<FakeResponse?> = answers.map(answer => {
+    :refusal(fault, wait, seconds) = answer else return none
+    response = fault.response(wait)
+    FakeResponse { ..response, delay_ms: response.delay_ms + seconds * 1000 }
+  })
+
+  metals: [Str] = ["Al", "V", "Ni", "Co", "Fe", "Ti"]
+  with_databases(() => {
+    Peers.begin(troubles + [none])
+    Peers.slow_down_b(b_seconds * 1000)
+    run = run_command(metals.join(" "))
+    expect run.exit_code == if run.stdout.contains("(provisional)") { 1 } else { 0 }
+    expect metals.all(metal => run.stdout.contains("Pt-{metal}: stable at Pt{metal}"))
+    expect not run.stdout.contains("database B")
   })
 }

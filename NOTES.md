@@ -6,7 +6,6 @@
 - **One line for all methods, or one each?** The verdicts come from one line beneath all the formation energies, which favours whichever method binds most strongly. So each method's own line is drawn too, and any verdict that it would change is reported as a disagreement. A method whose only pure metal is a poor structure, such as a lone atom, can still push every other method's alloys off the line. Should some methods be left out?
 - **How far apart may two methods be before they disagree?** Taken as 25 meV per atom, about the thermal energy at room temperature. `--tolerance` changes it.
 - **Do exact ties between methods matter?** Taken as no. A pure metal's energy per atom is rounded to a billionth of an eV. So an alloy exactly on another method's line can be "unstable" by `<0.1`, and methods exactly the tolerance apart can disagree. Exact fractions would need wider arithmetic, and the hull proved again.
-- **How long is a struggling database worth waiting for?** Taken as three tries a page at most (see below). One that asks for two minutes' wait isn't waited for: its next pages are asked for at once, and the pair is provisional. One that stalls costs 90 s for each metal.
 
 ## Rules that must always hold
 1. An alloy is only measured against pure metals calculated by its own method. Raw energies from different methods are never compared.
@@ -17,6 +16,7 @@
 6. A disagreement between methods is never hidden by combining them.
 7. If a listing changes once while it's read, its pair is either provisional, or gets the verdicts of the whole listing as it was before or after.
 8. No heading hides that an entry went unmeasured.
+9. No database is asked for anything during the seconds that it asked us to wait.
 
 ## Other rules
 - Of several entries for a composition or a pure metal, the lowest in energy per atom counts. The first wins a tie, with database A before B.
@@ -30,6 +30,7 @@
 - A pair is also provisional if a page brings nothing new, the listing's size changes while it's read, or its entries don't add up to its total.
 - So is a pair for which an id and method come again on a later page, with another formula or energy. Both versions are used. On one page, they're just two entries.
 - Two readings are compared by each entry's id, method, formula as it's written, and energy before it's rounded. Entries with a third element count. Order, page breaks and other fields don't. They aren't compared if the second has a gap.
-- A page gets 16 MiB, and three tries of 30 s if it times out, the connection fails or the status is 429, 500, 502, 503 or 504, however many retries came before it. It gets fewer if the database asks for over about a minute and a half of waiting, or cuts off a page whose length it didn't give. A 404 or a redirect is an unreadable page, and not an empty listing.
-- Reading goes on past a bad page. It stops, for that database and pair, if page 1 is unreadable or after three bad pages in a row.
+- A page gets 16 MiB, and three tries of 30 s if it times out, the connection fails or the status is 429, 500, 502, 503 or 504, however many retries came before it. It gets fewer if the database asks for a wait of over 96 s, or cuts off a page whose length it didn't give. A 404 or a redirect is an unreadable page, and not an empty listing.
+- A wait counts if it comes with one of those statuses, or with a 507, which is then tried again too. One that's given as a date is turned into seconds by our own clock. The limit is for each wait, and not for their sum.
+- Reading goes on past a bad page. It stops, for that database and pair, if page 1 is unreadable, after three bad pages in a row, or at a wait of over 96 s.
 - A metal is named by its exact symbol, and metalloids such as Si count. One that's named twice is reported once.

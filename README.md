@@ -39,6 +39,8 @@ An alloy whose method lacks a pure metal is listed as not measured, and the head
 
 A listing of more than one page is read twice, unless the first reading has a gap. The verdicts come from the first reading alone, and are provisional if the second has a gap or holds other entries. That catches any one change while it's read. Two readings can still miss an entry if the listing changes more than once and both go wrong alike, as when an entry is swapped for another, swapped back before the second reading and then swapped again. Nor can they show an entry that's left out of both the pages and the total each time, or a change after the last page.
 
+A page gets three tries. If an answer that's worth retrying asks for a wait, by `Retry-After`, that database is sent nothing until the wait is over. A wait of up to 96 s is waited out. During a longer one the run goes on without that database, lists what it skipped as unread, and uses it again for pairs begun after the wait ends. A wait isn't remembered from one run to the next, and isn't seen if its answer has a gzip body that can't be unpacked, since the HTTP client then drops the headers.
+
 If anything for a pair couldn't be read, all its verdicts say "(provisional)", and the report lists what's missing. The exit code is 0 if everything was read, 1 if any pair is provisional, and 2 for a wrong command line or address.
 
 ## What a database has to serve

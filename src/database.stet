@@ -2,17 +2,22 @@
 import web
 import ./formation { Database }
 import ./listing { Listing, Page }
+import ./waits
 
 // A database that has gone down or is stuck on one page may still have thousands to ask for.
 const max_bad_pages_in_a_row = 3
+
+const retried_statuses: List<u16> = [429, 500, 502, 503, 504]
 
 pub type Client { pub readonly database: Database, api: web.Client }
 
 pub fn Client.new(database: Database, url: Url) -> Client {
   retry = web.Retry {
     max_attempts: 3,
-    statuses: [429, 500, 502, 503, 504],
+    statuses: retried_statuses,
     first_delay: 500ms,
+    respect_retry_after: false,  // `waits.Gate` does that, and remembers it after the call.
+    time_limit: forever,  // The default would run out during the waits. Each try has its timeout.
     budget: false,  // A budget would take tries from a page because earlier ones had needed theirs.
   }
 
@@ -76,7 +81,7 @@ fn Client.read_once(self, partner: Str) -> Listing {
 
   var listed = Listing.new(@database, partner)
   first = @fetch(partner, 1) catch e {
-    listed.add_gap("page 1 and any after it: {e.operator_message()}")
+    listed.add_gap("page 1 and any after it: {e.reason}")
     return listed
   }
 
@@ -100,7 +105,12 @@ fn Client.read_once(self, partner: Str) -> Listing {
     }
 
     page = @fetch(partner, number) catch e {
-      listed.add_gap("page {number}: {e.operator_message()}")
+      if e.is_long_wait {
+        listed.add_gap("page {number} onward, of {first.pages}: {e.reason}")
+        break
+      }
+
+      listed.add_gap("page {number}: {e.reason}")
       continue
     }
 
@@ -129,6 +139,14 @@ spec fn is_all_in(page: Page, listed: Listing) -> Bool {
   every raw in page.entries { listed.accounts_for(raw) }
 }
 
+type Unread { reason: Text, is_long_wait: Bool = false }
+
 fn Client.fetch(self, partner: Str, number: Int) -> Page {
-  @api.get_json<Page>("/entries?elements=Pt,{partner}&page={number}")
+  // The client also retries a 507, if that asks for a wait.
+  with Http = waits.Gate { database: @database, statuses: retried_statuses + [507] } {
+    @api.get_json<Page>("/entries?elements=Pt,{partner}&page={number}") catch e {
+      wait = waits.long_wait(@database) else fail Unread { reason: e.operator_message() }
+      fail Unread { reason: wait.reason(), is_long_wait: true }
+    }
+  }
 }

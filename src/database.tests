@@ -1,5 +1,8 @@
 import json
 import ./samples { Record, page_holding }
+import ./waits { Waits }
+
+with Waits = waits.Latest.new()
 
 // A page that has one entry for each of `ids`.
 fn page_of(pages: Int, total: Int, ids: [Int]) -> web.SendResult {
@@ -65,6 +68,46 @@ test "a database that asks for a minute's wait gets it, and one that asks for tw
   expect read_from([web.reply(429, "", [("retry-after", "60")]), page_of(1, 1, [1])]) == ("1", [])
   expect Clock.now() - started >= 60s
   expect read_from([web.reply(429, "", [("retry-after", "120")])]).1.size == 1
+}
+
+fn asking_to_wait(figure: Str, status: u16 = 429) -> web.SendResult {
+  web.reply(status, "", [("retry-after", figure)])
+}
+
+test "each wait of up to 96 s is waited out" {
+  busy = asking_to_wait("96", each(429, 500, 502, 503, 504, 507))
+  started = Clock.now()
+  expect read_from([busy, busy, page_of(1, 1, [1])]) == ("1", [])
+  expect 192s <= Clock.now() - started < 193s
+}
+
+test "a longer wait ends the reading at any try, and its gap has the figure that was given" {
+  figure = each("97", "120.5", "100000", "99999999999999999999999")
+  failures = List.filled(each(0, 1, 2), web.reply(500))
+  expect read_from([page_of(3, 3, [1])] + failures + [asking_to_wait(figure)])
+    == ("1", ["page 2 onward, of 3: the database asked for a wait of {figure} s"])
+}
+
+test "a long wait leaves a gap in a second reading too" {
+  (ids, gaps) = read_from([page_of(2, 2, [1]), page_of(2, 2, [2]), asking_to_wait("120")])
+  expect ids == "1 2"
+  expect gaps == ["second reading, page 1 and any after it: the database asked for a wait of 120 s"]
+}
+
+test "a wait that's given as a date is kept to" {
+  // A test's clock starts just after 09:00 on this day.
+  expect read_from([asking_to_wait("Mon, 01 Mar 2027 09:01:00 GMT"), page_of(1, 1, [1])])
+    == ("1", [])
+  expect read_from([asking_to_wait("Mon, 01 Mar 2027 09:03:00 GMT")]).1
+    == ["page 1 and any after it: the database asked for a wait of 120 s"]
+}
+
+test "there's no wait after an answer that isn't worth retrying, or whose figure is unreadable" {
+  answers: List<web.SendResult> =
+    each([asking_to_wait("120", 404)], List.filled(3, asking_to_wait(each("soon", "-120"))))
+  started = Clock.now()
+  expect read_from([page_of(3, 3, [1])] + answers + [page_of(3, 3, [3])]).0 == "1 3"
+  expect Clock.now() - started < 2s
 }
 
 test "a refusal or a redirect is a gap at once, even if it comes with a page" {

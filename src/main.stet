@@ -12,6 +12,7 @@ import ./database
 import ./elements { Partner }
 import ./report
 import ./survey
+import ./waits { Waits }
 
 // Finds the stable alloys of platinum with each METAL, such as Al, from the databases at
 // DATABASE_A_URL and DATABASE_B_URL.
@@ -87,5 +88,7 @@ fn main() -> u8 {
   (a, b) = connect() catch e { return io.report(Exit.bad_setting.code, "platinum: {e}") }
 
   // The report says which pages couldn't be read and why, so the client needn't log that too.
-  with Http = client.new_pool(quiet: true) { report_pairs(a, b, options).code }
+  with Http = client.new_pool(quiet: true), Waits = waits.Latest.new() {
+    report_pairs(a, b, options).code
+  }
 }

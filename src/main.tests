@@ -434,6 +434,43 @@ test "a wait that's asked for at the third try holds for the next page" with Pee
   })
 }
 
+test "a short wait holds for the next metal, but not for the exit" with Peers = Scripted {} {
+  tries: List<FakeResponse> = [
+    FakeResponse { status: 500 },
+    FakeResponse { status: 500 },
+    asking_to_wait(90),
+  ]
+  with_databases(() => {
+    Peers.script("a", tries + tries)
+    started = Clock.now()
+    expect run_command("Al V").exit_code == 1
+    expect Peers.asked_of("a") == "Pt,Al 1; Pt,Al 1; Pt,Al 1; Pt,V 1; Pt,V 1; Pt,V 1"
+    expect 90s <= Clock.now() - started < 94s
+  })
+}
+
+test "a wait isn't taken from the next try's 30 seconds" with Peers = Scripted {} {
+  slow = FakeResponse { ..pages_of(one_alloy("Al"), 4)[0], delay_ms: 29_000 }
+  with_databases(() => {
+    Peers.script("a", [asking_to_wait(96), asking_to_wait(96), slow])
+    expect run_command("Al").exit_code == 0
+  })
+}
+
+test "a database is used again for pairs begun after its long wait" with Peers = Scripted {} {
+  (busy, other) = each(("a", "b"), ("b", "a"))
+  slow = FakeResponse { body: page_json([], 1, 1), delay_ms: 29_000 }
+  with_databases(() => {
+    Peers.script(busy, [asking_to_wait(100)] + pages_of(one_alloy("Fe"), 4))
+    Peers.script(other, List.filled(5, slow))
+    run = run_command("Al V Ni Co Fe")
+    expect Peers.asked_of(busy) == "Pt,Al 1; Pt,Fe 1"
+    expect Peers.asked_of(other) == "Pt,Al 1; Pt,V 1; Pt,Ni 1; Pt,Co 1; Pt,Fe 1"
+    expect run.stdout.count("asked for a wait of 100 s") == 4
+    expect run.stdout.contains("Pt-Fe: stable at PtFe\n") and run.exit_code == 1
+  })
+}
+
 type AnyWait = Int where 0 <= it <= 200
 type AnswerSeconds = Int where 0 <= it <= 29
 type Answer = page | refusal(Fault, AnyWait?, AnswerSeconds)

@@ -1,0 +1,87 @@
+// Keeps to the waits that databases ask for, across tries, pages and metals.
+import tasks
+import web
+import ./formation { Database }
+
+// The run goes on without a database that asks for longer than this.
+const longest_wait = 96s
+
+// `seconds` is the figure that the database gave.
+pub type Wait { seconds: Text, length: Duration, asked_at: MonotonicTime }
+
+fn Wait.remaining(self) -> Duration { @length - (Clock.monotonic() - @asked_at) }
+
+pub fn Wait.reason(self) -> Text { "the database asked for a wait of {@seconds} s" }
+
+pub shared port Waits = Latest { note, latest }
+
+// The last wait that each database asked for.
+pub type Latest { by_database: Map<Database, Wait> }
+
+pub fn Latest.new() -> Latest { Latest { by_database: Map() } }
+
+fn Latest.note(edit self, database: Database, take wait: Wait) { @by_database[database] = wait }
+
+fn Latest.latest(self, database: Database) -> Wait? { @by_database.get(database) }
+
+// Returns a wait that isn't over, if it was too long to be waited out.
+pub fn long_wait(database: Database) -> Wait? {
+  wait = try Waits.latest(database)
+  if wait.length > longest_wait and wait.remaining() > 0s { wait } else { none }
+}
+
+// Stands between a database's client and the network, so that it sees the client's retries too. It
+// heeds a Retry-After that comes with one of `statuses`.
+pub data Gate { database: Database, statuses: [u16] }
+
+pub Gate is Http {
+  fn send(self, url: Url, via: web.Route, request: web.Request) -> Http.send {
+    if long_wait(@database) is some(wait) { return :ok(:invalid(wait.reason())) }
+    if Waits.latest(@database) is some(wait) and wait.remaining() > 0s {
+      match tasks.sleep(wait.remaining()) {
+        :woke => {}
+        :timed_out => return :timed_out
+        :canceled => return :canceled
+        :malformed => return :malformed
+      }
+    }
+
+    answer = Http.send(url, via, request)
+    match answer {
+      :ok(:response(response)) if @statuses.has(response.status) => {
+        if wait_in(response) is some(wait) { Waits.note(@database, wait) }
+      }
+      :ok(_) => {}
+      :timed_out | :canceled | :malformed => return answer
+    }
+
+    // The client never tries again after :invalid.
+    if long_wait(@database) is some(wait) { :ok(:invalid(wait.reason())) } else { answer }
+  }
+
+  forward send_listed,
+    send_public,
+    count_try,
+    new_call,
+    read,
+    write,
+    finish,
+    close,
+    socket_headers,
+    accept_socket,
+    run_socket,
+    receive,
+    send_message,
+    unsent_bytes,
+    wait_until_sent,
+    close_socket,
+    wait_to_retry
+}
+
+// A wait that's given as a date is turned into seconds.
+fn wait_in(response: web.Response) -> Wait? {
+  length = try response.retry_after(Clock.now(), limit: forever)
+  figure = (try response.header("retry-after")).trim()
+  seconds: Text = if figure.to_float() is none { "{length.round_up(1s).seconds()}" } else { figure }
+  Wait { seconds, length, asked_at: Clock.monotonic() }
+}

@@ -28,19 +28,20 @@ pub fn Client.new(database: Database, url: Url) -> Client {
 pub fn Client.read_pair(self, partner: Str) -> Listing {
   claim result.database == @database and result.partner == partner
 
-  // If there's no gap, then no reading had one, they all held the same entries, and a listing of
-  // several pages was read twice.
+  // A page that fails in either reading leaves a gap.
+  claim if Client.fetch failed _ { not result.gaps.is_empty() }
+
+  // The entries are all from one reading of this pair.
   claim before Client.read_once(_, metal) { metal == partner }
   claim any Client.read_once(_, _) returned reading { reading.entries == result.entries }
-  claim if result.gaps.is_empty() {
-    every Client.read_once(_, _) returned reading {
-      reading.gaps.is_empty() and reading.has_same_entries(result)
-    }
-  }
 
+  // If there's no gap, then no reading had one, they all held the same entries, and a listing of
+  // several pages was read twice.
   claim if result.gaps.is_empty() {
     every Client.read_once(_, _) returned reading {
-      reading.page_count <= 1 or Client.read_once.calls.size == 2
+      reading.gaps.is_empty()
+        and reading.has_same_entries(result)
+        and (reading.page_count <= 1 or Client.read_once.calls.size == 2)
     }
   }
 
@@ -59,6 +60,7 @@ pub fn Client.read_pair(self, partner: Str) -> Listing {
   listed
 }
 
+// Goes through the listing's pages, from the first.
 fn Client.read_once(self, partner: Str) -> Listing {
   // A page that fails leaves a gap, and so does stopping short of the last page.
   claim if Client.fetch failed _ { not result.gaps.is_empty() }

@@ -1,11 +1,7 @@
 # Notes
 
 ## Open questions
-- **Which two databases, and what do they speak?** SPEC.md names neither. Both are taken to serve the small paged API in README.md. A real service with another API needs src/database.stet adapted to it.
-- **Is "PBE" in one database the same method as "PBE" in the other?** Taken as no. Databases use different codes and settings under one name, which shifts raw energies by more than the differences that decide stability. So a method is a database and a name together.
-- **One line for all methods, or one each?** The verdicts come from one line beneath all the formation energies, which favours whichever method binds most strongly. So each method's own line is drawn too, and any verdict that it would change is reported as a disagreement. A method whose only pure metal is a poor structure, such as a lone atom, can still push every other method's alloys off the line. Should some methods be left out?
-- **How far apart may two methods be before they disagree?** Taken as 25 meV per atom, about the thermal energy at room temperature. `--tolerance` changes it.
-- **Do exact ties between methods matter?** Taken as no. A pure metal's energy per atom is rounded to a billionth of an eV. So an alloy exactly on another method's line can be "unstable" by `<0.1`, and methods exactly the tolerance apart can disagree. Exact fractions would need wider arithmetic, and the hull proved again.
+- **Does a wait that's given as a date count?** The owner's rule names waits in seconds. Taken as yes, since ignoring one could get us blocked too. It's turned into seconds by our own clock, so a database whose clock is ahead gets a longer wait than it meant.
 
 ## Rules that must always hold
 1. An alloy is only measured against pure metals calculated by its own method. Raw energies from different methods are never compared.
@@ -19,9 +15,11 @@
 9. No database is asked for anything during the seconds that it asked us to wait.
 
 ## Other rules
+- A method is a database and a name together, so "PBE" in A and "PBE" in B are two methods.
+- Verdicts come from one line beneath all methods' points. That favours whichever method binds most strongly, and one whose only pure metal is a poor structure, such as a lone atom, can push every other method's alloys off the line. It shows as disagreements.
 - Of several entries for a composition or a pure metal, the lowest in energy per atom counts. The first wins a tie, with database A before B.
 - An alloy exactly on the line, after the rounding below, is stable. One that's above it by too little to show is printed as `<0.1`, never `0.0`.
-- Energies are rounded to a billionth of an eV as they're read, and a pure metal's energy per atom is rounded up to one. Nothing else is rounded before a verdict, or before energies are compared with the tolerance.
+- Energies are rounded to a billionth of an eV as they're read, and a pure metal's energy per atom is rounded up to one. Nothing else is rounded before a verdict, or before energies are compared with the tolerance. That rounding stands even where it breaks an exact tie between methods: an alloy exactly on another method's line can be "unstable" by `<0.1`, and methods exactly the tolerance apart can disagree.
 - If several stable compositions are in line, an alloy separates into the nearest on each side.
 - Methods that differ in both verdict and energy are listed as differing in "verdict", with each one's energy beside it.
 - Method names are compared exactly as they're written.
@@ -31,6 +29,6 @@
 - So is a pair for which an id and method come again on a later page, with another formula or energy. Both versions are used. On one page, they're just two entries.
 - Two readings are compared by each entry's id, method, formula as it's written, and energy before it's rounded. Entries with a third element count. Order, page breaks and other fields don't. They aren't compared if the second has a gap.
 - A page gets 16 MiB, and three tries of 30 s if it times out, the connection fails or the status is 429, 500, 502, 503 or 504, however many retries came before it. It gets fewer if the database asks for a wait of over 96 s, or cuts off a page whose length it didn't give. A 404 or a redirect is an unreadable page, and not an empty listing.
-- A wait counts if it comes with one of those statuses, or with a 507, which is then tried again too. One that's given as a date is turned into seconds by our own clock. The limit is for each wait, and not for their sum.
+- A wait counts if it comes with one of those statuses, or with a 507, which is then tried again too. The limit is for each wait, and not for their sum.
 - Reading goes on past a bad page. It stops, for that database and pair, if page 1 is unreadable, after three bad pages in a row, or at a wait of over 96 s.
 - A metal is named by its exact symbol, and metalloids such as Si count. One that's named twice is reported once.

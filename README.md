@@ -45,7 +45,7 @@ If anything for a pair couldn't be read, all its verdicts say "(provisional)", a
 
 ## What a database has to serve
 
-`GET ADDRESS/entries?elements=Pt,Al&page=1` returns a page of the calculations that have only those metals, including the pure ones, as in demo/a/entries. Pages count from 1. `pages` and `total` are the numbers of pages and entries in the whole listing. `energy` is in eV, for all the atoms of the formula as it's written. `id` is text, and with `method` it names one calculation. Other fields are ignored. This API is an assumption, and is the first open question in NOTES.md.
+`GET ADDRESS/entries?elements=Pt,Al&page=1` returns a page of the calculations that have only those metals, including the pure ones, as in demo/a/entries. Pages count from 1. `pages` and `total` are the numbers of pages and entries in the whole listing. `energy` is in eV, for all the atoms of the formula as it's written. `id` is text, and with `method` it names one calculation. Other fields are ignored.
 
 ## What's proved, and what's tested
 
@@ -58,12 +58,15 @@ The numbers are those of the rules in NOTES.md. Beside each proof is where it st
 | 3 | An alloy is called stable exactly when no mixture of the measured alloys and the pure metals has the same atoms and less energy, however many it mixes. | That the pure metals are plotted at zero. |
 | 4 | Any other alloy separates into two stable alloys or pure metals, one on each side of it. Its distance is its height above the line between them, rounded up to a billionth of an eV, and no measured alloy is below that line. | That they're the nearest two, if more are in line. |
 | 4 | The products' shares add up to 100%, and give back the alloy's own proportion as nearly as tenths of a percent can. | Writing the names, energies and shares in the report, and the heading's list of stable alloys. |
-| 5 | A listing has a gap if a page fails or isn't reached, an entry is unreadable, or the entries don't add up to the total. If it has none, it holds every entry that came, apart from those with a third element. | Asking for the right pages, which responses and entries count as unreadable, retrying, noticing a listing that changes while it's read, and the other causes of a gap. That a sound listing has none, and gains no entry that didn't come. |
+| 5 | A reading of a listing has a gap if a page fails or isn't reached, an entry is unreadable, or the entries don't add up to the total. If it has none, it holds every entry that came, apart from those with a third element. | Asking for the right pages, which responses and entries count as unreadable, the three tries, and the other causes of a gap. That a sound listing has none, and gains no entry that didn't come. |
 | 5 | A pair is provisional exactly when either listing has a gap. Its heading and every verdict in both tables then have the mark. A run that reports exits with 1 if any pair is provisional, and otherwise with 0. | Exit code 2, and that each metal that's named gets one report. |
 | 6 | A composition is reported as a disagreement exactly when a method that measured it would give another verdict by itself, or has its best energy more than the tolerance above the lowest. Every method that measured it then has a row with its own verdict. | Those rows' other columns, and that the heading and the tables are put together and printed. |
+| 7 | A listing's entries are those of one reading. It has a gap if either reading does, or if they compare as different, and one of several pages has a gap unless it was read twice. | The comparison itself, that the entries are the first reading's, and that two readings catch any one change. |
+| 8 | If any entries weren't measured, the heading ends with how many, before any provisional mark. | That the list under the tables has a row for each, and that the heading is printed. |
+| 9 | Nothing. | That no request comes during a wait, that a short one costs no page, and that a database is used again after a long one. |
 
 The proofs are about runs that finish, and don't rule out a crash. That the hull's points are in order is checked on every call, and arithmetic that overflowed would stop the program.
 
 They're also about the entries that came, with energies and pure metals rounded to a billionth of an eV. That rounding can break an exact tie between methods.
 
-The tests use fake databases that fail in many ways or change between pages, and compare verdicts and disagreements with slow searches on generated entries. test/databases.py compares the built program with exact fractions and runs it on 200,000 entries. It hasn't been run against a real database.
+The tests use fake databases that fail in many ways, ask for waits or change between pages, and compare verdicts and disagreements with slow searches on generated entries. test/databases.py compares the built program with exact fractions and runs it on 200,000 entries. It hasn't been run against a real database.

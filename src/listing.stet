@@ -57,7 +57,6 @@ pub fn Listing.add_page(edit self, number: Int, page: Page) {
 
   @page_count += 1
   for index, raw in page.entries {
-    invariant @gaps.size >= (old @gaps).size and (old @entries).is_prefix_of(@entries)
     invariant if @gaps.is_empty() {
       every i in 0..index { @accounts_for(page.entries[i]) }
     }

@@ -35,7 +35,7 @@ proof fn gcd_scales(cell: Formula, scale: Int) {
   prove large % scale == 0
   unscaled = large / scale
 
-  scaling_keeps_divisors(cell.platinum, small, scale)
+  scaling_keeps_divisors(cell.platinum, small, scale)  // `small` divides each count.
   scaling_keeps_divisors(cell.partner, small, scale)  // So `small * scale` divides both counts.
   prove large % (small * scale) == 0  // And so it divides their greatest common divisor.
 

@@ -1,7 +1,7 @@
 # Notes
 
 ## Open questions
-- **Does a wait that's given as a date count?** The owner's rule names waits in seconds. Taken as yes, since ignoring one could get us blocked too. It's turned into seconds by our own clock, so a database whose clock is ahead gets a longer wait than it meant.
+None.
 
 ## Rules that must always hold
 1. An alloy is only measured against pure metals calculated by its own method. Raw energies from different methods are never compared.
@@ -13,6 +13,9 @@
 7. If a listing changes once while it's read, its pair is either provisional, or gets the verdicts of the whole listing as it was before or after.
 8. No heading hides that an entry went unmeasured.
 9. No database is asked for anything during the seconds that it asked us to wait.
+10. An alloy within the platinum limits is on the shortlist exactly when some method, by itself, puts it within MEV of its line.
+11. A listed alloy shows every method that measured it, with the verdict, distance and disagreement of its pair's report, whatever the limits.
+12. No shortlist, as text or CSV, looks complete when a pair is incomplete.
 
 ## Other rules
 - A method is a database and a name together, so "PBE" in A and "PBE" in B are two methods.
@@ -30,5 +33,8 @@
 - Two readings are compared by each entry's id, method, formula as it's written, and energy before it's rounded. Entries with a third element count. Order, page breaks and other fields don't. They aren't compared if the second has a gap.
 - A page gets 16 MiB, and three tries of 30 s if it times out, the connection fails or the status is 429, 500, 502, 503 or 504, however many retries came before it. It gets fewer if the database asks for a wait of over 96 s, or cuts off a page whose length it didn't give. A 404 or a redirect is an unreadable page, and not an empty listing.
 - A wait counts if it comes with one of those statuses, or with a 507, which is then tried again too. The limit is for each wait, and not for their sum.
+- A wait that's given as a date counts. It's turned into seconds by our own clock, so a database whose clock is ahead gets a longer wait than it meant.
 - Reading goes on past a bad page. It stops, for that database and pair, if page 1 is unreadable, after three bad pages in a row, or at a wait of over 96 s.
-- A metal is named by its exact symbol, and metalloids such as Si count. One that's named twice is reported once.
+- A metal is named by its exact symbol, and metalloids such as Si count. One that's named twice is reported once, and counts once in a shortlist.
+- The shortlist ranks distances to a billionth of an eV, rounded up, as its CSV gives them. Two that are the same to that many places are a tie.
+- A figure's decimal places are counted without trailing zeros, so `--min-pt 66.70` is accepted.

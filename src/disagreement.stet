@@ -6,35 +6,42 @@ import ./stability { Calculation, Verdict }
 
 part proofs/disagreement
 
-pub data Disagreement {
+// What the methods say of one composition, together and by themselves.
+pub data Comparison {
   combined: Verdict,
   by_method: List<Verdict>,  // Each method that calculated this composition has one.
+  is_disputed: Bool,
 } where by_method.size > 0
 
 // Whether a method would give another verdict by itself. That can happen to a composition that
 // only one method has, if other methods' alloys pull the line beneath it.
-pub fn Disagreement.is_about_stability(self) -> Bool {
+pub fn Comparison.is_about_stability(self) -> Bool {
   @by_method.any(own => own.is_stable() != @combined.is_stable())
 }
 
 // The widest gap between two methods' formation energies, in nano-electronvolts per atom. The
 // combined verdict has the lowest of them.
-pub fn Disagreement.spread(self) -> i128 {
+pub fn Comparison.spread(self) -> i128 {
   heights = @by_method.map(own => own.lowest.height_above(@combined.lowest))
   heights.max() else panic("some method calculated it")
 }
 
 // `combined` has the verdicts of all the calculations together, and `tolerance` is the widest
 // spread that still counts as agreement.
-pub fn find(
+pub fn compare(
   calculations: [Calculation],
   combined: [Verdict],
   tolerance: i128,
-) -> List<Disagreement> {
+) -> List<Comparison> {
   proved require stability.has_one_for_each_composition(combined, calculations)
   proved require every verdict in combined { stability.is_lowest(verdict.lowest, calculations) }
 
-  // A composition is only left out if every method that calculated it agrees with its verdict.
+  // Each composition is compared, with every method's side of it.
+  claim result.size == combined.size
+  claim every i in 0..combined.size { result[i].combined == combined[i] }
+  claim every comparison in result { has_every_side(comparison, calculations) }
+
+  // A composition only goes undisputed if every method that calculated it agrees with its verdict.
   claim every verdict in combined {
     is_reported(verdict.composition(), result) or is_unanimous(verdict, calculations, tolerance)
   }
@@ -46,27 +53,27 @@ pub fn find(
     }
   }
 
-  // What's reported is a real disagreement, with every method's side of it.
-  claim every disputed in result {
-    combined.has(disputed.combined)
-      and has_every_side(disputed, calculations)
-      and any own in disputed.by_method { not agrees(own, disputed.combined, tolerance) }
+  // What's reported is a real disagreement.
+  claim every comparison in result {
+    comparison.is_disputed
+      == any own in comparison.by_method { not agrees(own, comparison.combined, tolerance) }
   }
 
   by_composition = own_verdicts(calculations).group_by(verdict => verdict.composition())
-  var found = List<Disagreement>()
+  var found = List<Comparison>()
   for verdict in combined {
     by_method = by_composition.get(verdict.composition()) else panic("some method calculated it")
-    candidate = Disagreement { combined: verdict, by_method }
-    prove has_every_side(candidate, calculations)
-    if candidate.is_real(tolerance) { found.push(candidate) }
+    var comparison = Comparison { combined: verdict, by_method, is_disputed: false }
+    comparison.is_disputed = comparison.differs(tolerance)
+    prove has_every_side(comparison, calculations)
+    found.push(comparison)
   }
 
   proof undercuts_are_reported(found, combined, calculations, tolerance)
   found
 }
 
-fn Disagreement.is_real(self, tolerance: i128) -> Bool {
+fn Comparison.differs(self, tolerance: i128) -> Bool {
   claim result == any own in @by_method { not agrees(own, @combined, tolerance) }
 
   @is_about_stability() or @spread() > tolerance
@@ -113,7 +120,7 @@ spec fn speaks_for(verdicts: [Verdict], calculation: Calculation) -> Bool {
 }
 
 // Whether `by_method` has the own verdict of each method that calculated the composition.
-spec fn has_every_side(candidate: Disagreement, calculations: [Calculation]) -> Bool {
+spec fn has_every_side(candidate: Comparison, calculations: [Calculation]) -> Bool {
   composition = candidate.combined.composition()
   (every own in candidate.by_method {
     own.composition() == composition and is_own_verdict(own, calculations)
@@ -130,7 +137,7 @@ spec fn agrees(own: Verdict, combined: Verdict, tolerance: Int) -> Bool {
 
 // Whether each method that calculated the composition would, by itself, agree with `verdict`.
 spec fn is_unanimous(verdict: Verdict, calculations: [Calculation], tolerance: Int) -> Bool {
-  any sides: Disagreement {
+  any sides: Comparison {
     sides.combined == verdict
       and has_every_side(sides, calculations)
       and every own in sides.by_method { agrees(own, verdict, tolerance) }
@@ -149,6 +156,8 @@ spec fn is_undercut(
     and not stability.is_within(high.point, low.point, tolerance)
 }
 
-spec fn is_reported(composition: Formula, found: [Disagreement]) -> Bool {
-  any disputed in found { disputed.combined.composition() == composition }
+spec fn is_reported(composition: Formula, found: [Comparison]) -> Bool {
+  any each in found {
+    each.is_disputed and each.combined.composition() == composition
+  }
 }

@@ -10,7 +10,8 @@ fn disagreements_in(rows: [(Str, Str, CellEnergy)], tolerance: Int) -> List<(Tex
     Calculation { id: text, method: Method { database: :a, name }, point: Point { cell, energy } }
   })
 
-  find(calculations, stability.verdicts(calculations), tolerance).map(found => {
+  comparisons = compare(calculations, stability.verdicts(calculations), tolerance)
+  comparisons.filter(found => found.is_disputed).map(found => {
     (found.combined.composition().name("Al"), found.is_about_stability(), found.spread())
   })
 }
@@ -107,9 +108,10 @@ test "disagreements match a search of each method's own plot" (
   }
 
   calculations = samples.map(sample => sample.calculation())
-  found = find(calculations, stability.verdicts(calculations), tolerance)
+  found = compare(calculations, stability.verdicts(calculations), tolerance)
+  disputes = found.filter(comparison => comparison.is_disputed)
   var rows = List<(Int, Text, Bool)>()
-  for own in found.flat_map(disputed => disputed.by_method) {
+  for own in disputes.flat_map(disputed => disputed.by_method) {
     cell = own.composition()
     rows.push((plot_atoms * cell.partner / cell.atoms(), own.lowest.id, own.is_stable()))
   }

@@ -2,7 +2,7 @@
 // `replace_control_chars`, so it can't forge a line or control the terminal.
 import printf
 import unicode
-import ./disagreement { Disagreement }
+import ./disagreement { Comparison }
 import ./formula { Formula }
 import ./hull { Percent }
 import ./stability { Product, Verdict }
@@ -99,21 +99,25 @@ fn verdicts(found: Survey) -> Text {
 }
 
 fn disagreements(found: Survey) -> Text {
-  claim found.disagreements.is_empty() or any unicode.format_table(cells, _) returned written {
-    shows_all(cells, sides_of(found.disagreements), found) and result.ends_with(written)
+  claim if found.comparisons.any(comparison => comparison.is_disputed) {
+    any unicode.format_table(cells, _) returned written {
+      shows_all(cells, disputed_sides(found.comparisons), found) and result.ends_with(written)
+    }
   }
 
-  if found.disagreements.is_empty() { return "" }
+  if not found.comparisons.any(comparison => comparison.is_disputed) { return "" }
 
   var rows: List<List<Text>> = [
     ["Alloy", "Differs in", "Formation", "Above line", "Verdict", "Lowest entry"],
   ]
-  for at, disputed in found.disagreements {
-    subject = subject_text(disputed)
-    for side, own in disputed.by_method {
+  for at, comparison in found.comparisons {
+    if not comparison.is_disputed { continue }
+
+    subject = subject_text(comparison)
+    for side, own in comparison.by_method {
       invariant shows_all(
         rows,
-        sides_of(found.disagreements[..at]) + disputed.by_method[..side],
+        disputed_sides(found.comparisons[..at]) + comparison.by_method[..side],
         found,
       )
 
@@ -132,8 +136,8 @@ fn disagreements(found: Survey) -> Text {
     + unicode.format_table(rows, [:left, :left, :right, :right])
 }
 
-spec fn sides_of(disputes: [Disagreement]) -> [Verdict] {
-  disputes.flat_map(disputed => disputed.by_method)
+spec fn disputed_sides(comparisons: [Comparison]) -> [Verdict] {
+  comparisons.flat_map(comparison => if comparison.is_disputed { comparison.by_method } else { [] })
 }
 
 fn unmeasured(found: Survey) -> Text {
@@ -153,7 +157,7 @@ fn gaps(found: Survey) -> Text {
   "Couldn't be read:\n" + found.gaps.map(gap => "{printf.replace_control_chars(gap)}\n").join("")
 }
 
-fn subject_text(disputed: Disagreement) -> Text {
+fn subject_text(disputed: Comparison) -> Text {
   if disputed.is_about_stability() {
     "verdict"
   } else {

@@ -1,5 +1,5 @@
 // Combines the databases' listings into the findings for one pair of metals.
-import ./disagreement { Disagreement }
+import ./disagreement { Comparison }
 import ./formation { Entry }
 import ./hull { CellEnergy, Point }
 import ./listing { Listing }
@@ -8,8 +8,8 @@ import ./stability { Calculation, Verdict }
 pub data Survey {
   partner: Text,
   verdicts: List<Verdict>,
-  disagreements: List<Disagreement>,
-  unmeasured: List<Entry>,  // Alloys whose method lacks one of the pure metals.
+  comparisons: List<Comparison>,  // One for each verdict.
+  unmeasured: List<Entry>,        // Alloys whose method lacks one of the pure metals.
   gaps: List<Text>,
 }
 
@@ -20,17 +20,17 @@ pub fn Survey.is_provisional(self) -> Bool { not @gaps.is_empty() }
 pub fn combine(partner: Str, a: Listing, b: Listing, tolerance: i128) -> Survey {
   claim result.is_provisional() == (a.gaps.size > 0 or b.gaps.size > 0)
 
-  // What's claimed of `stability.verdicts` and `disagreement.find` holds for all that could be
+  // What's claimed of `stability.verdicts` and `disagreement.compare` holds for all that could be
   // measured in both listings.
   spec alloys = measure(all_entries(a, b))
   claim result.verdicts == stability.verdicts(alloys.calculations)
-  claim result.disagreements == disagreement.find(alloys.calculations, result.verdicts, tolerance)
+  claim result.comparisons == disagreement.compare(alloys.calculations, result.verdicts, tolerance)
   claim result.unmeasured == alloys.unmeasured
 
   Alloys { calculations, unmeasured } = measure(all_entries(a, b))
   verdicts = stability.verdicts(calculations)
-  disagreements = disagreement.find(calculations, verdicts, tolerance)
-  Survey { partner, verdicts, disagreements, unmeasured, gaps: labeled_gaps(a) + labeled_gaps(b) }
+  comparisons = disagreement.compare(calculations, verdicts, tolerance)
+  Survey { partner, verdicts, comparisons, unmeasured, gaps: labeled_gaps(a) + labeled_gaps(b) }
 }
 
 fn all_entries(a: Listing, b: Listing) -> List<Entry> {

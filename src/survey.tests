@@ -15,6 +15,13 @@ test "an alloy with no pure metals is set aside, and doesn't make the verdicts p
   expect found.unmeasured.map(entry => entry.method.name) == ["HSE"] and not found.is_provisional()
 }
 
+test "each method's own verdict is kept, even where they agree" {
+  found = survey_of(rows_a, rows_b)
+  expect found.comparisons.map(comparison => comparison.combined) == found.verdicts
+  expect found.comparisons.map(comparison => (comparison.by_method.size, comparison.is_disputed))
+    == [(2, false), (2, true), (2, true), (1, false)]
+}
+
 type FewAtoms = Int where 0 <= it <= 3
 
 data Sample { is_scan: Bool, platinum: FewAtoms, partner: FewAtoms, per_atom: i8 }

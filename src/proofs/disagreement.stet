@@ -1,7 +1,7 @@
 part of disagreement
 
 proof fn undercuts_are_reported(
-  found: [Disagreement],
+  found: [Comparison],
   combined: [Verdict],
   calculations: [Calculation],
   tolerance: Int,

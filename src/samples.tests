@@ -2,6 +2,7 @@
 import json { Json }
 import ./formation { Database }
 import ./listing { Listing }
+import ./survey { Survey }
 
 // A method, a formula and a raw energy in eV.
 pub type Row = (Text, Text, F64)
@@ -27,10 +28,14 @@ pub fn page_json(rows: [Row], number: Int, page_size: Int) -> Text {
   page_holding(records_of(rows), number, page_size)
 }
 
-pub fn listing_of(database: Database, rows: [Row]) -> Listing {
-  var listed = Listing.new(database, "Al")
+pub fn listing_of(database: Database, rows: [Row], partner: Str = "Al") -> Listing {
+  var listed = Listing.new(database, partner)
   listed.add_page(1, json.decode<listing.Page>(page_json(rows, 1, rows.size + 1)))
   listed
+}
+
+pub fn survey_of(partner: Str, a: [Row], b: [Row]) -> Survey {
+  survey.combine(partner, listing_of(:a, a, partner), listing_of(:b, b, partner), 25_000_000)
 }
 
 // These energies are made up. The formation energies, in meV per atom, were worked out by hand.
@@ -50,4 +55,19 @@ pub const rows_b: List<Row> = [
   ("SCAN", "Al Pt", -58.92),     // -960
   ("SCAN", "Al4 Pt8", -437.42),  // -785
   ("HSE", "Al2 Pt", -20.0),
+]
+
+pub const vanadium_a: List<Row> = [
+  ("PBE", "Pt", -6.0),
+  ("PBE", "V", -9.0),
+  ("PBE", "Pt3V", -28.2),  // -300
+  ("PBE", "PtV", -15.8),   // -400
+  ("PBE", "PtV3", -33.7),  // -175
+]
+
+pub const vanadium_b: List<Row> = [
+  ("SCAN", "Pt", -50.0),
+  ("SCAN", "V", -14.0),
+  ("SCAN", "PtV", -65.0),    // -500
+  ("SCAN", "Pt3V", -164.8),  // -200
 ]

@@ -38,6 +38,9 @@ pub fn Verdict.composition(self) -> Formula { @lowest.composition() }
 
 pub fn Verdict.is_stable(self) -> Bool { @separation is none }
 
+// The height above the line, in nano-electronvolts per atom.
+pub fn Verdict.distance(self) -> i128 { @separation?.distance else 0 }
+
 // Every method's pure metals are at zero, since that's what its alloys were measured from.
 const pure_platinum = Point { cell: Formula { platinum: 1, partner: 0 }, energy: 0 }
 const pure_partner = Point { cell: Formula { platinum: 0, partner: 1 }, energy: 0 }

@@ -1,0 +1,55 @@
+// Picks the alloys that some method finds stable or nearly so, and ranks those of all pairs
+// together.
+import ./disagreement { Comparison }
+import ./formula { Formula }
+import ./stability { Verdict }
+import ./survey { Survey }
+
+// `max_distance` is in nano-electronvolts per atom.
+pub data Criteria { max_distance: i128 }
+
+// Whether a method is for a composition, given the verdict from its own line.
+pub fn Criteria.is_met_by(self, own: Verdict) -> Bool { own.distance() <= @max_distance }
+
+pub data Candidate {
+  pair: read Survey,
+  comparison: read Comparison,
+  methods_for: Size,
+  worst_distance: i128,  // By any method's own line.
+}
+
+pub fn Candidate.composition(self) -> Formula { @comparison.combined.composition() }
+
+fn Candidate.methods_against(self) -> Int { @comparison.by_method.size - @methods_for }
+
+// Returns the listed alloys, best first.
+pub fn rank(pairs: [Survey], criteria: Criteria) -> List<Candidate> {
+  var listed = List<Candidate>()
+  for pair in pairs {
+    for comparison in pair.comparisons {
+      methods_for = comparison.by_method.count(own => criteria.is_met_by(own))
+      if methods_for == 0 { continue }
+
+      worst_distance = comparison.by_method.map(own => own.distance()).max()
+        else panic("some method calculated it")
+      listed.push(Candidate { pair, comparison, methods_for, worst_distance })
+    }
+  }
+
+  listed.sort_with((a, b) => a.comes_before(b))
+  listed
+}
+
+fn Candidate.comes_before(self, other: Candidate) -> Bool {
+  if @standing() != other.standing() { return @standing() < other.standing() }
+
+  // Cross-multiplying compares the shares of platinum exactly.
+  (own, others) = (@composition(), other.composition())
+  (own.platinum * others.atoms(), @pair.partner[..])
+    < (others.platinum * own.atoms(), other.pair.partner[..])
+}
+
+// Lower is better.
+fn Candidate.standing(self) -> (Int, Int, i128) {
+  (@methods_against(), -@methods_for, @worst_distance)
+}

@@ -1,0 +1,140 @@
+import ./formation { Database }
+import ./samples { Row, rows_a, rows_b, survey_of, vanadium_a, vanadium_b }
+
+fn Candidate.name(self) -> Text { @composition().name(@pair.partner) }
+
+fn names(pairs: [Survey], criteria: Criteria) -> Text {
+  rank(pairs, criteria).map(candidate => candidate.name()).join(" ")
+}
+
+fn sample_pairs() -> List<Survey> {
+  [survey_of("V", vanadium_a, vanadium_b), survey_of("Al", rows_a, rows_b)]
+}
+
+// With its pure metals at zero, a method's raw energies are its formation energies.
+fn pure_metals(method: Str, partner: Str) -> List<Row> {
+  [(method, "Pt", 0.0), (method, partner, 0.0)]
+}
+
+fn one_method(partner: Str, alloys: [(Str, F64)]) -> Survey {
+  rows: List<Row> = alloys.map(((formula, energy)) => ("PBE", formula, energy))
+  survey_of(partner, pure_metals("PBE", partner) + rows, [])
+}
+
+test "an alloy is listed up to exactly the distance, by a method's own line" {
+  expect names(sample_pairs(), Criteria { max_distance: 25_000_000 })
+    == "PtAl PtV Pt3Al Pt2Al PtV3 Pt3V"
+  expect names(sample_pairs(), Criteria { max_distance: each(24_999_999, 0) })
+    == "PtAl PtV Pt3Al Pt2Al Pt3V"
+}
+
+test "a third of a billionth of an eV puts an alloy over the distance" {
+  pair = one_method("Al", [("Pt2Al", 0.075000001), ("PtAl2", 0.075)])
+  expect names([pair], Criteria { max_distance: 25_000_000 }) == "PtAl2"
+}
+
+test "distances that print alike are ranked by their size" {
+  pair = one_method("Al", [("PtAl3", 0.040000004), ("Pt3Al", 0.04)])
+  expect names([pair], Criteria { max_distance: 25_000_000 }) == "Pt3Al PtAl3"
+}
+
+test "shares of platinum that print alike are ranked by their size, and then by symbol" {
+  pairs: [Survey] = [
+    one_method("Al", [("Pt999999Al999998", 0.0)]),
+    one_method("Ba", [("Pt1000000Ba999999", 0.0)]),
+    one_method("B", [("Pt1000000B999999", 0.0)]),
+  ]
+  expect names(pairs, Criteria { max_distance: 0 })
+    == "Pt1000000B999999 Pt1000000Ba999999 Pt999999Al999998"
+}
+
+// Metals, methods, cells and energies are few, so that they often meet and tie.
+table Metal | symbol: Str {
+  vanadium  | "V"
+  aluminium | "Al"
+}
+
+table Source | database: Database | method: Str {
+  a_pbe      | :a                 | "PBE"
+  a_scan     | :a                 | "SCAN"
+  b_pbe      | :b                 | "PBE"
+}
+
+type FewAtoms = Int where 1 <= it <= 3
+type SmallEnergy = Int where -3 <= it <= 1
+type SmallDistance = Int where 0 <= it <= 2
+
+// `per_atom` is a formation energy, in eV.
+data Sample {
+  metal: Metal,
+  source: Source,
+  platinum: FewAtoms,
+  partner: FewAtoms,
+  per_atom: SmallEnergy,
+}
+
+fn rows_of(samples: [Sample], metal: Metal, database: Database) -> List<Row> {
+  var rows = pure_metals("PBE", metal.symbol) + pure_metals("SCAN", metal.symbol)
+  for sample in samples {
+    if sample.metal != metal or sample.source.database != database { continue }
+    energy = F64(sample.per_atom * (sample.platinum + sample.partner))
+    rows.push((sample.source.method, "Pt{sample.platinum}{metal.symbol}{sample.partner}", energy))
+  }
+
+  rows
+}
+
+// The model's plot is exact, since every cell fits into 60 atoms. `x` is how many are platinum.
+const plot_atoms = 60
+const electronvolt = 1_000_000_000
+data Dot { x: Int, y: Int }
+
+// One method's distance at `x`, by trying every line between two of its dots.
+fn distance_at(x: Int, samples: [Sample]) -> Int? {
+  dots = [Dot { x: 0, y: 0 }, Dot { x: plot_atoms, y: 0 }] + samples.map(sample => {
+    atoms = sample.platinum + sample.partner
+    Dot { x: plot_atoms * sample.platinum / atoms, y: sample.per_atom * electronvolt }
+  })
+
+  energy = try dots.filter(dot => dot.x == x).map(dot => dot.y).min()
+  var distance = 0
+  for left in dots.filter(dot => dot.x < x) {
+    for right in dots.filter(dot => dot.x > x) {
+      line = (left.y * (right.x - x) + right.y * (x - left.x)).floor_div(right.x - left.x)
+      distance = max(distance, energy - line)
+    }
+  }
+
+  distance
+}
+
+test "the shortlist matches a search of each method's own plot" (
+  samples: List<Sample>,
+  electronvolts: SmallDistance,
+) {
+  max_distance = electronvolts * electronvolt
+  var expected = List<(Int, Int, i128, Int, Text)>()
+  for metal in Metal.all {
+    for x in 1..plot_atoms {
+      distances = Source.all.filter_map(source => {
+        distance_at(x, samples.filter(sample => sample.metal == metal and sample.source == source))
+      })
+
+      against = distances.count(distance => distance > max_distance)
+      if against == distances.size { continue }
+      worst = distances.max() else panic("a method is for it")
+      expected.push((against, against - distances.size, worst, x, metal.symbol))
+    }
+  }
+
+  pairs = Metal.all.map(metal => {
+    survey_of(metal.symbol, rows_of(samples, metal, :a), rows_of(samples, metal, :b))
+  })
+
+  listed: List<(Int, Int, i128, Int, Text)> = rank(pairs, Criteria { max_distance }).map(found => {
+    x = plot_atoms * found.composition().platinum / found.composition().atoms()
+    (found.methods_against(), -found.methods_for, found.worst_distance, x, found.pair.partner)
+  })
+
+  expect listed == expected.sorted()
+}

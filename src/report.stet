@@ -10,12 +10,14 @@ import ./survey { Survey }
 
 type Millielectronvolts = Decimal(1)
 
+pub const units = "Energies are in meV per atom, and percentages are of atoms.\n"
+
 pub fn text(found: Survey) -> Text {
   sections = [heading(found), verdicts(found), disagreements(found), unmeasured(found), gaps(found)]
   sections.filter(section => not section.is_empty()).join("\n")
 }
 
-fn heading(found: Survey) -> Text {
+pub fn heading(found: Survey) -> Text {
   claim if found.is_provisional() { result.ends_with(" (provisional)\n") }
   claim match found.unmeasured.size {
     0 => true
@@ -33,13 +35,16 @@ fn heading(found: Survey) -> Text {
     "stable at {names.join(", ")}"
   }
 
-  note: Text = match found.unmeasured.size {
+  note = unmeasured_note(found.unmeasured.size)
+  "Pt-{found.partner}: {marked(summary + note, found.is_provisional())}\n"
+}
+
+pub fn unmeasured_note(count: Int) -> Text {
+  match count {
     0 => ""
     1 => "; 1 entry not measured"
-    else => "; {found.unmeasured.size} entries not measured"
+    else => "; {count} entries not measured"
   }
-
-  "Pt-{found.partner}: {marked(summary + note, found)}\n"
 }
 
 // Whether only the provisional mark comes after `note`.
@@ -47,12 +52,12 @@ spec fn ends_with_note(line: Str, note: Str, found: Survey) -> Bool {
   line.ends_with(note + if found.gaps.is_empty() { "\n" } else { " (provisional)\n" })
 }
 
-fn marked(finding: Str, found: Survey) -> Text {
-  if found.is_provisional() { "{finding} (provisional)" } else { finding }
+pub fn marked(finding: Str, is_provisional: Bool) -> Text {
+  if is_provisional { "{finding} (provisional)" } else { finding }
 }
 
-fn verdict_text(verdict: Verdict, found: Survey) -> Text {
-  marked(if verdict.is_stable() { "stable" } else { "unstable" }, found)
+pub fn verdict_text(verdict: Verdict, found: Survey) -> Text {
+  marked(if verdict.is_stable() { "stable" } else { "unstable" }, found.is_provisional())
 }
 
 // Whether a row of either table gives this verdict, with the mark exactly if the pair has a gap.
@@ -94,8 +99,7 @@ fn verdicts(found: Survey) -> Text {
     ])
   }
 
-  unicode.format_table(rows, [:left, :right, :right, :right])
-    + "Energies are in meV per atom, and percentages are of atoms.\n"
+  unicode.format_table(rows, [:left, :right, :right, :right]) + units
 }
 
 fn disagreements(found: Survey) -> Text {
@@ -154,20 +158,27 @@ fn unmeasured(found: Survey) -> Text {
 
 fn gaps(found: Survey) -> Text {
   if found.gaps.is_empty() { return "" }
-  "Couldn't be read:\n" + found.gaps.map(gap => "{printf.replace_control_chars(gap)}\n").join("")
+  "Couldn't be read:\n" + gap_lines(found).map(line => "{line}\n").join("")
 }
 
-fn subject_text(disputed: Comparison) -> Text {
-  if disputed.is_about_stability() {
+pub fn gap_lines(found: Survey) -> List<Text> {
+  found.gaps.map(gap => printf.replace_control_chars(gap))
+}
+
+// What the methods differ in, if anything.
+pub fn subject_text(comparison: Comparison) -> Text {
+  if not comparison.is_disputed {
+    ""
+  } else if comparison.is_about_stability() {
     "verdict"
   } else {
-    "energy, by {energy_text(disputed.spread())}"
+    "energy, by {energy_text(comparison.spread())}"
   }
 }
 
 fn source_text(verdict: Verdict) -> Text { "{verdict.lowest.method.label()} {verdict.lowest.id}" }
 
-fn platinum_share(composition: Formula) -> Percent {
+pub fn platinum_share(composition: Formula) -> Percent {
   Percent.from_ratio(100 * composition.platinum, composition.atoms(), :half_even)
     else panic("a share is at most the whole")
 }
@@ -182,7 +193,7 @@ fn product_text(product: Product, partner: Str) -> Text {
 }
 
 // Only a stable alloy is shown at 0.0.
-fn distance_text(verdict: Verdict) -> Text {
+pub fn distance_text(verdict: Verdict) -> Text {
   separation = verdict.separation else return "0.0"
   distance = millielectronvolts(separation.distance)
   if distance == 0 { "<0.1" } else { "{distance}" }

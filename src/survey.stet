@@ -17,6 +17,11 @@ pub data Survey {
 // doubt.
 pub fn Survey.is_provisional(self) -> Bool { not @gaps.is_empty() }
 
+// Whether the pair may have a good alloy that a shortlist can't show.
+pub fn Survey.is_incomplete(self) -> Bool {
+  @is_provisional() or not @unmeasured.is_empty() or @verdicts.is_empty()
+}
+
 pub fn combine(partner: Str, a: Listing, b: Listing, tolerance: i128) -> Survey {
   claim result.is_provisional() == (a.gaps.size > 0 or b.gaps.size > 0)
 

@@ -1,7 +1,7 @@
-// platinum [--tolerance MEV] METAL...
+// platinum [--tolerance MEV] [--shortlist MEV] METAL...
 //
-// Reports the stable alloys of platinum with each metal. DATABASE_A_URL and DATABASE_B_URL say
-// where the two databases are.
+// Reports the stable alloys of platinum with each metal, or ranks those of all the metals in one
+// shortlist. DATABASE_A_URL and DATABASE_B_URL say where the two databases are.
 import cli
 import client
 import error
@@ -11,7 +11,9 @@ import tasks
 import ./database
 import ./elements { Partner }
 import ./report
-import ./survey
+import ./shortlist { Criteria }
+import ./shortlist_report
+import ./survey { Survey }
 import ./waits { Waits }
 
 // Finds the stable alloys of platinum with each METAL, such as Al, from the databases at
@@ -20,9 +22,16 @@ data Options {
   partners: Partners,
   // methods disagree if they're further apart than this, in meV per atom
   tolerance: Tolerance = 25,
+  // print one ranked list of the alloys that some method puts this near its line, in meV per atom
+  shortlist: Tolerance?,
 }
 
-Options is cli.Cli { partners as "METAL", tolerance as "--tolerance MEV" }
+Options is cli.Cli {
+  partners as "METAL", tolerance as "--tolerance MEV", shortlist as "--shortlist MEV"
+}
+
+// Returns none unless a shortlist was asked for.
+fn Options.criteria(self) -> Criteria? { Criteria { max_distance: (try @shortlist).units } }
 
 type Partners = List<Partner> where it.size > 0
 
@@ -57,14 +66,22 @@ fn report_pairs(a: database.Client, b: database.Client, options: Options) -> Exi
       and tolerance == options.tolerance.units
   }
 
-  var exit = Exit.complete
+  var exit = Exit.complete, pairs = List<Survey>()
   for i, partner in Set.of(options.partners).keys() {
     (from_a, from_b) = tasks.all(() => a.read_pair(partner), () => b.read_pair(partner))
     found = survey.combine(partner, from_a, from_b, options.tolerance.units)
     if found.is_provisional() { exit = :provisional }
 
-    if i > 0 { Console.print("") }
-    Console.print(report.text(found).trim_end())
+    if options.shortlist is none {
+      if i > 0 { Console.print("") }
+      Console.print(report.text(found).trim_end())
+    } else {
+      pairs.push(found)
+    }
+  }
+
+  if options.criteria() is some(criteria) {
+    Console.print(shortlist_report.text(pairs, criteria).trim_suffix("\n"))
   }
 
   exit

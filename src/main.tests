@@ -2,7 +2,10 @@
 import server/scenarios {
   CommandResult, FakeResponse, PeerRequest, Peers, peer_address, run_command, set_peer,
 }
-import ./samples { Record, Row, listing_of, page_holding, page_json, records_of, rows_a, rows_b }
+import ./samples {
+  Record, Row, listing_of, page_holding, page_json, records_of, rows_a, rows_b, vanadium_a,
+  vanadium_b,
+}
 
 with scenarios
 
@@ -494,5 +497,120 @@ test "no database is asked for anything while it wants to be left alone" (
     expect run.exit_code == if run.stdout.contains("(provisional)") { 1 } else { 0 }
     expect metals.all(metal => run.stdout.contains("Pt-{metal}: stable at Pt{metal}"))
     expect not run.stdout.contains("database B")
+  })
+}
+
+// Listings are named as in "a Pt,V". One that's none is a 404, and any other pair's is empty.
+shared type Stocked {
+  listings: Map<Text, List<Record>?> = Map.of_pairs([
+    ("a Pt,Al", records_of(rows_a)),
+    ("b Pt,Al", records_of(rows_b)),
+    ("a Pt,V", records_of(vanadium_a)),
+    ("b Pt,V", records_of(vanadium_b)),
+  ]),
+  request_count: Int = 0,
+}
+
+fn Stocked.stock(edit self, name: Str, take stored: List<Record>?) { @listings[name] = stored }
+
+Stocked is Peers {
+  fn respond(edit self, request: PeerRequest) -> FakeResponse {
+    @request_count += 1
+    pair = request.query.get("elements") else panic("no pair was named")
+    number = request.query.get("page")?.to_int() else panic("no page was named")
+    match @listings.get("{request.peer} {pair}") {
+      some(some(stored)) => FakeResponse { body: page_holding(stored, number, 4) }
+      some(none) => FakeResponse { status: 404 }
+      none => FakeResponse { body: page_json([], 1, 1) }
+    }
+  }
+}
+
+// Each ranked row, with one space between its cells.
+fn ranked_rows(output: Str) -> List<Text> {
+  output.lines().filter(line => line.starts_with(" ")).map(line => line.words().list().join(" "))
+}
+
+test "a shortlist ranks the alloys of all the metals, each once" with Peers = Stocked {} {
+  expected = """
+    Shortlist: 6 alloys; 1 entry not measured
+
+    Rank  Alloy  % Pt  Support  Above line  Verdict   Differs in        Each method
+       1  PtAl   50.0  2 of 2          0.0  stable    energy, by 40.0   A/PBE 0.0, B/SCAN 0.0
+       2  PtV    50.0  2 of 2          0.0  stable    energy, by 100.0  A/PBE 0.0, B/SCAN 0.0
+       3  Pt3Al  75.0  2 of 2          0.0  stable                      A/PBE 0.0, B/SCAN 0.0
+       4  Pt2Al  66.7  2 of 2         10.0  unstable  verdict           A/PBE 10.0, B/SCAN 0.0
+       5  PtV3   25.0  1 of 1         75.0  unstable                    A/PBE 25.0
+       6  Pt3V   75.0  1 of 2          0.0  stable    verdict           A/PBE 0.0, B/SCAN 50.0
+    Energies are in meV per atom, and percentages are of atoms.
+
+    Incomplete:
+    Pt-Al: stable at Pt3Al, PtAl; 1 entry not measured
+
+    """
+  metals = each("V Al", "Al V Al")
+  with_databases(() => {
+    expect run_command("--shortlist 25 {metals}") == CommandResult { stdout: expected }
+  })
+}
+
+test "a shortlist's distance and its tolerance are separate" with Peers = Stocked {} {
+  (options, differs_in, support) = each(
+    ("--shortlist 24.999999", "energy, by 40.0 ", 2),
+    ("--shortlist 0", "energy, by 40.0 ", 1),
+    ("--shortlist 24.999999 --tolerance 40", "", 2),
+    ("--shortlist 0 --tolerance 40", "", 1),
+  )
+  with_databases(() => {
+    run = run_command("{options} Al V")
+    expect run.exit_code == 0
+    expect heading_of(run.stdout) == "Shortlist: 5 alloys; 1 entry not measured"
+    expect ranked_rows(run.stdout) == [
+      "1 PtAl 50.0 2 of 2 0.0 stable {differs_in}A/PBE 0.0, B/SCAN 0.0",
+      "2 PtV 50.0 2 of 2 0.0 stable energy, by 100.0 A/PBE 0.0, B/SCAN 0.0",
+      "3 Pt3Al 75.0 2 of 2 0.0 stable A/PBE 0.0, B/SCAN 0.0",
+      "4 Pt2Al 66.7 {support} of 2 10.0 unstable verdict A/PBE 10.0, B/SCAN 0.0",
+      "5 Pt3V 75.0 1 of 2 0.0 stable verdict A/PBE 0.0, B/SCAN 50.0",
+    ]
+  })
+}
+
+const notes_after_404 = """
+  Incomplete:
+  Pt-Al: stable at Pt3Al, PtAl; 1 entry not measured
+  Pt-V: stable at PtV (provisional)
+  database A, page 1 and any after it: the peer refused it: 404
+
+  """
+
+test "a shortlist marks the verdicts of a provisional pair, and no others" with Peers = Stocked {} {
+  with_databases(() => {
+    Peers.stock("a Pt,V", none)
+    run = run_command("--shortlist 25 Al V")
+    expect heading_of(run.stdout) == "Shortlist: 4 alloys; 1 entry not measured (provisional)"
+    expect ranked_rows(run.stdout) == [
+      "1 PtAl 50.0 2 of 2 0.0 stable energy, by 40.0 A/PBE 0.0, B/SCAN 0.0",
+      "2 Pt3Al 75.0 2 of 2 0.0 stable A/PBE 0.0, B/SCAN 0.0",
+      "3 Pt2Al 66.7 2 of 2 10.0 unstable verdict A/PBE 10.0, B/SCAN 0.0",
+      "4 PtV 50.0 1 of 1 0.0 stable (provisional) B/SCAN 0.0",
+    ]
+    expect run.exit_code == 1 and run.stdout.ends_with(notes_after_404)
+  })
+}
+
+test "a pair with no measured alloy is incomplete" with Peers = Stocked {} {
+  with_databases(() => {
+    expect run_command("--shortlist 25 Ni") == CommandResult {
+      stdout: "Shortlist: no alloys\n\nIncomplete:\nPt-Ni: no alloy could be measured\n",
+    }
+  })
+}
+
+test "a wrong shortlist option is refused before any request" with Peers = Stocked {} {
+  options = each("--shortlist", "--shortlist -1", "--shortlist 0.0000001")
+  with_databases(() => {
+    run = run_command("{options} Al")
+    expect run.exit_code == 2 and run.stdout == "" and run.stderr != ""
+    expect Peers.request_count == 0
   })
 }

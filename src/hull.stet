@@ -87,6 +87,12 @@ pub proof fn height_is_energy_released(height: Int, point: Point, left: Point, r
 
 pub type Percent = Decimal(1)
 
+// The share of platinum as it's printed, which is what a shortlist's limits go by.
+pub fn platinum_share(composition: Formula) -> Percent {
+  Percent.from_ratio(100 * composition.platinum, composition.atoms(), :half_even)
+    else panic("a share is at most the whole")
+}
+
 // The lever rule: the share of `point`'s atoms that end up in `left` when it separates.
 pub fn left_share(point: Point, left: Point, right: Point) -> Percent {
   require span(left, point) > 0, span(point, right) > 0

@@ -1,4 +1,4 @@
-// platinum [--tolerance MEV] [--shortlist MEV] METAL...
+// platinum [--tolerance MEV] [--shortlist MEV [--min-pt PERCENT] [--max-pt PERCENT]] METAL...
 //
 // Reports the stable alloys of platinum with each metal, or ranks those of all the metals in one
 // shortlist. DATABASE_A_URL and DATABASE_B_URL say where the two databases are.
@@ -10,6 +10,7 @@ import settings
 import tasks
 import ./database
 import ./elements { Partner }
+import ./hull { Percent }
 import ./report
 import ./shortlist { Criteria }
 import ./shortlist_report
@@ -24,20 +25,33 @@ data Options {
   tolerance: Tolerance = 25,
   // print one ranked list of the alloys that some method puts this near its line, in meV per atom
   shortlist: Tolerance?,
+  min_pt: Share?,  // leave alloys with less platinum than this off the shortlist
+  max_pt: Share?,  // leave alloys with more platinum than this off the shortlist
 }
+  where shortlist is not none or min_pt is none, "--min-pt needs --shortlist",
+    shortlist is not none or max_pt is none, "--max-pt needs --shortlist",
+    (min_pt else 0) <= (max_pt else 100), "--min-pt is above --max-pt"
 
 Options is cli.Cli {
-  partners as "METAL", tolerance as "--tolerance MEV", shortlist as "--shortlist MEV"
+  partners as "METAL",
+  tolerance as "--tolerance MEV",
+  shortlist as "--shortlist MEV",
+  min_pt as "--min-pt PERCENT",
+  max_pt as "--max-pt PERCENT"
 }
 
 // Returns none unless a shortlist was asked for.
-fn Options.criteria(self) -> Criteria? { Criteria { max_distance: (try @shortlist).units } }
+fn Options.criteria(self) -> Criteria? {
+  max_distance = (try @shortlist).units
+  Criteria { max_distance, min_platinum: @min_pt else 0, max_platinum: @max_pt else 100 }
+}
 
 type Partners = List<Partner> where it.size > 0
 
 // With six places, its units are the nano-electronvolts that energies are held in.
 type Millielectronvolts = Decimal(6)
 type Tolerance = Millielectronvolts where it >= 0, "can't be negative"
+type Share = Percent where 0 <= it <= 100, "must be from 0 to 100"
 
 table Exit    | code: u8 {
   complete    | 0

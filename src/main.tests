@@ -598,6 +598,36 @@ test "a shortlist marks the verdicts of a provisional pair, and no others" with 
   })
 }
 
+test "alloys outside the platinum limits still shape the lines" with Peers = Stocked {} {
+  with_databases(() => {
+    run = run_command("--shortlist 25 --min-pt 66.7 --max-pt {each("70", "66.7")} Al V")
+    expect heading_of(run.stdout) == "Shortlist: 1 alloy; 1 entry not measured"
+    expect ranked_rows(run.stdout)
+      == ["1 Pt2Al 66.7 2 of 2 10.0 unstable verdict A/PBE 10.0, B/SCAN 0.0"]
+    expect run.exit_code == 0
+  })
+}
+
+test "the widest platinum limits leave nothing out" with Peers = Stocked {} {
+  with_databases(() => {
+    expect run_command("--shortlist 25 --min-pt 0 --max-pt 100 Al V")
+      == run_command("--shortlist 25 Al V")
+  })
+}
+
+test "a provisional pair marks the shortlist even if it has no row" with Peers = Stocked {} {
+  with_databases(() => {
+    Peers.stock("a Pt,V", none)
+    run = run_command("--shortlist 25 --min-pt 60 Al V")
+    expect heading_of(run.stdout) == "Shortlist: 2 alloys; 1 entry not measured (provisional)"
+    expect ranked_rows(run.stdout) == [
+      "1 Pt3Al 75.0 2 of 2 0.0 stable A/PBE 0.0, B/SCAN 0.0",
+      "2 Pt2Al 66.7 2 of 2 10.0 unstable verdict A/PBE 10.0, B/SCAN 0.0",
+    ]
+    expect run.exit_code == 1 and run.stdout.ends_with(notes_after_404)
+  })
+}
+
 test "a pair with no measured alloy is incomplete" with Peers = Stocked {} {
   with_databases(() => {
     expect run_command("--shortlist 25 Ni") == CommandResult {
@@ -607,7 +637,17 @@ test "a pair with no measured alloy is incomplete" with Peers = Stocked {} {
 }
 
 test "a wrong shortlist option is refused before any request" with Peers = Stocked {} {
-  options = each("--shortlist", "--shortlist -1", "--shortlist 0.0000001")
+  options = each(
+    "--shortlist",
+    "--shortlist -1",
+    "--shortlist 0.0000001",
+    "--min-pt 0",
+    "--max-pt 100",
+    "--shortlist 25 --min-pt 66.67",
+    "--shortlist 25 --min-pt -0.1",
+    "--shortlist 25 --max-pt 100.1",
+    "--shortlist 25 --min-pt 60 --max-pt 50",
+  )
   with_databases(() => {
     run = run_command("{options} Al")
     expect run.exit_code == 2 and run.stdout == "" and run.stderr != ""

@@ -90,7 +90,7 @@ fn verdicts(found: Survey) -> Text {
 
     rows.push([
       verdict.composition().name(found.partner),
-      "{platinum_share(verdict.composition())}",
+      "{hull.platinum_share(verdict.composition())}",
       energy_text(verdict.lowest.energy_per_atom()),
       distance_text(verdict),
       verdict_text(verdict, found),
@@ -177,11 +177,6 @@ pub fn subject_text(comparison: Comparison) -> Text {
 }
 
 fn source_text(verdict: Verdict) -> Text { "{verdict.lowest.method.label()} {verdict.lowest.id}" }
-
-pub fn platinum_share(composition: Formula) -> Percent {
-  Percent.from_ratio(100 * composition.platinum, composition.atoms(), :half_even)
-    else panic("a share is at most the whole")
-}
 
 fn products_text(verdict: Verdict, partner: Str) -> Text {
   separation = verdict.separation else return ""

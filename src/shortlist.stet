@@ -2,11 +2,16 @@
 // together.
 import ./disagreement { Comparison }
 import ./formula { Formula }
+import ./hull { Percent }
 import ./stability { Verdict }
 import ./survey { Survey }
 
 // `max_distance` is in nano-electronvolts per atom.
-pub data Criteria { max_distance: i128 }
+pub data Criteria { max_distance: i128, min_platinum: Percent = 0, max_platinum: Percent = 100 }
+
+fn Criteria.admits(self, composition: Formula) -> Bool {
+  @min_platinum <= hull.platinum_share(composition) <= @max_platinum
+}
 
 // Whether a method is for a composition, given the verdict from its own line.
 pub fn Criteria.is_met_by(self, own: Verdict) -> Bool { own.distance() <= @max_distance }
@@ -27,6 +32,8 @@ pub fn rank(pairs: [Survey], criteria: Criteria) -> List<Candidate> {
   var listed = List<Candidate>()
   for pair in pairs {
     for comparison in pair.comparisons {
+      if not criteria.admits(comparison.combined.composition()) { continue }
+
       methods_for = comparison.by_method.count(own => criteria.is_met_by(own))
       if methods_for == 0 { continue }
 

@@ -48,6 +48,21 @@ test "shares of platinum that print alike are ranked by their size, and then by 
     == "Pt1000000B999999 Pt1000000Ba999999 Pt999999Al999998"
 }
 
+test "the platinum limits go by the share as it's printed" {
+  pair = one_method("Al", [("Pt9999Al", 0.0), ("Pt2Al", 0.0), ("PtAl15", 0.0), ("PtAl9999", 0.0)])
+  shares: [(Percent, Text)] = [
+    (100, "Pt9999Al"),
+    (66.7, "Pt2Al"),
+    (66.6, ""),
+    (6.2, "PtAl15"),
+    (0, "PtAl9999"),
+  ]
+  for (share, name) in shares {
+    expect names([pair], Criteria { max_distance: 0, min_platinum: share, max_platinum: share })
+      == name
+  }
+}
+
 // Metals, methods, cells and energies are few, so that they often meet and tie.
 table Metal | symbol: Str {
   vanadium  | "V"
@@ -63,6 +78,7 @@ table Source | database: Database | method: Str {
 type FewAtoms = Int where 1 <= it <= 3
 type SmallEnergy = Int where -3 <= it <= 1
 type SmallDistance = Int where 0 <= it <= 2
+type Tenths = Int where 0 <= it <= 1000
 
 // `per_atom` is a formation energy, in eV.
 data Sample {
@@ -111,11 +127,17 @@ fn distance_at(x: Int, samples: [Sample]) -> Int? {
 test "the shortlist matches a search of each method's own plot" (
   samples: List<Sample>,
   electronvolts: SmallDistance,
+  limits: (Tenths, Tenths)?,
 ) {
   max_distance = electronvolts * electronvolt
+  (one, other) = limits else (0, 1000)
+  (low, high) = (min(one, other), max(one, other))
   var expected = List<(Int, Int, i128, Int, Text)>()
   for metal in Metal.all {
     for x in 1..plot_atoms {
+      printed = (1000 * x + plot_atoms / 2) / plot_atoms
+      if printed < low or printed > high { continue }
+
       distances = Source.all.filter_map(source => {
         distance_at(x, samples.filter(sample => sample.metal == metal and sample.source == source))
       })
@@ -131,7 +153,13 @@ test "the shortlist matches a search of each method's own plot" (
     survey_of(metal.symbol, rows_of(samples, metal, :a), rows_of(samples, metal, :b))
   })
 
-  listed: List<(Int, Int, i128, Int, Text)> = rank(pairs, Criteria { max_distance }).map(found => {
+  criteria = Criteria {
+    max_distance,
+    min_platinum: Percent.units(low),
+    max_platinum: Percent.units(high),
+  }
+
+  listed: List<(Int, Int, i128, Int, Text)> = rank(pairs, criteria).map(found => {
     x = plot_atoms * found.composition().platinum / found.composition().atoms()
     (found.methods_against(), -found.methods_for, found.worst_distance, x, found.pair.partner)
   })

@@ -1,5 +1,6 @@
 // Writes the shortlist, with each value as its pair's report gives it.
 import unicode
+import ./hull
 import ./report
 import ./shortlist { Candidate, Criteria }
 import ./survey { Survey }
@@ -32,7 +33,7 @@ fn ranking(listed: [Candidate]) -> Text {
     rows.push([
       "{at + 1}",
       candidate.composition().name(candidate.pair.partner),
-      "{report.platinum_share(candidate.composition())}",
+      "{hull.platinum_share(candidate.composition())}",
       "{candidate.methods_for} of {comparison.by_method.size}",
       report.distance_text(comparison.combined),
       report.verdict_text(comparison.combined, candidate.pair),

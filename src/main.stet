@@ -1,4 +1,5 @@
-// platinum [--tolerance MEV] [--shortlist MEV [--min-pt PERCENT] [--max-pt PERCENT]] METAL...
+// platinum [--tolerance MEV] [--shortlist MEV [--min-pt PERCENT] [--max-pt PERCENT] [--csv]]
+// METAL...
 //
 // Reports the stable alloys of platinum with each metal, or ranks those of all the metals in one
 // shortlist. DATABASE_A_URL and DATABASE_B_URL say where the two databases are.
@@ -27,9 +28,11 @@ data Options {
   shortlist: Tolerance?,
   min_pt: Share?,  // leave alloys with less platinum than this off the shortlist
   max_pt: Share?,  // leave alloys with more platinum than this off the shortlist
+  csv: Bool,       // print the shortlist as CSV
 }
   where shortlist is not none or min_pt is none, "--min-pt needs --shortlist",
     shortlist is not none or max_pt is none, "--max-pt needs --shortlist",
+    shortlist is not none or not csv, "--csv needs --shortlist",
     (min_pt else 0) <= (max_pt else 100), "--min-pt is above --max-pt"
 
 Options is cli.Cli {
@@ -95,7 +98,13 @@ fn report_pairs(a: database.Client, b: database.Client, options: Options) -> Exi
   }
 
   if options.criteria() is some(criteria) {
-    Console.print(shortlist_report.text(pairs, criteria).trim_suffix("\n"))
+    written = if options.csv {
+      shortlist_report.csv_text(pairs, criteria)
+    } else {
+      shortlist_report.text(pairs, criteria)
+    }
+
+    Console.print(written.trim_suffix("\n"))
   }
 
   exit

@@ -636,11 +636,64 @@ test "a pair with no measured alloy is incomplete" with Peers = Stocked {} {
   })
 }
 
+const csv_header = "rank,metal,alloy,percent_pt,above_line,verdict,differs_in,entry,formation,"
+  + "own_above_line,supports,note\n"
+
+test "CSV has a row for each method of each listed alloy" with Peers = Stocked {} {
+  rows = """
+    1,V,PtV,50.0,0.000000,stable,"energy, by 100.0",A/PBE e4,-400.0,0.000000,yes,
+    1,V,PtV,50.0,0.000000,stable,"energy, by 100.0",B/SCAN e3,-500.0,0.000000,yes,
+    2,V,PtV3,25.0,75.000000,unstable,,A/PBE e5,-175.0,25.000000,yes,
+    3,V,Pt3V,75.0,0.000000,stable,verdict,A/PBE e3,-300.0,0.000000,yes,
+    3,V,Pt3V,75.0,0.000000,stable,verdict,B/SCAN e4,-200.0,50.000000,no,
+
+    """
+  with_databases(() => {
+    expect run_command("--shortlist 25 --csv V") == CommandResult { stdout: csv_header + rows }
+  })
+}
+
+test "CSV ends with a row for each line about an incomplete pair" with Peers = Stocked {} {
+  var stored = records_of(vanadium_b)
+  stored[2].id = `x,"y"`
+  rows = """
+    1,V,PtV,50.0,0.000000,stable (provisional),,"B/SCAN x,\"\"y\"\"\",-500.0,0.000000,yes,
+    ,V,,,,,,,,,,Pt-V: stable at PtV (provisional)
+    ,V,,,,,,,,,,"database A, page 1 and any after it: the peer refused it: 404"
+    ,Ni,,,,,,,,,,Pt-Ni: no alloy could be measured
+
+    """
+  with_databases(() => {
+    Peers.stock("a Pt,V", none)
+    Peers.stock("b Pt,V", stored)
+    expect run_command("--shortlist 25 --csv V Ni")
+      == CommandResult { exit_code: 1, stdout: csv_header + rows }
+  })
+}
+
+test "whatever fails, a shortlist is either the whole one or provisional" with Peers = Stocked {} {
+  command = "--shortlist 25 Al V {each("", "--csv")}"
+  with_databases(() => {
+    whole = run_command(command)
+    set_peer("b", :flaky(50))
+    run = simulate(() => run_command(command))
+    if run.exit_code == 0 {
+      expect run.stdout == whole.stdout
+    } else if run.exit_code is 137 | 143 {  // The simulation sent SIGKILL or SIGTERM in a call.
+      expect run.stdout == ""
+    } else {
+      expect run.exit_code == 1 and run.stdout.contains("database ")
+      expect run.stdout.lines().any(line => line.contains("Pt-") and line.contains("(provisional)"))
+    }
+  })
+}
+
 test "a wrong shortlist option is refused before any request" with Peers = Stocked {} {
   options = each(
     "--shortlist",
     "--shortlist -1",
     "--shortlist 0.0000001",
+    "--csv",
     "--min-pt 0",
     "--max-pt 100",
     "--shortlist 25 --min-pt 66.67",

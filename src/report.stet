@@ -176,7 +176,9 @@ pub fn subject_text(comparison: Comparison) -> Text {
   }
 }
 
-fn source_text(verdict: Verdict) -> Text { "{verdict.lowest.method.label()} {verdict.lowest.id}" }
+pub fn source_text(verdict: Verdict) -> Text {
+  "{verdict.lowest.method.label()} {verdict.lowest.id}"
+}
 
 fn products_text(verdict: Verdict, partner: Str) -> Text {
   separation = verdict.separation else return ""
@@ -194,7 +196,7 @@ pub fn distance_text(verdict: Verdict) -> Text {
   if distance == 0 { "<0.1" } else { "{distance}" }
 }
 
-fn energy_text(nanoelectronvolts: i128) -> Text { "{millielectronvolts(nanoelectronvolts)}" }
+pub fn energy_text(nanoelectronvolts: i128) -> Text { "{millielectronvolts(nanoelectronvolts)}" }
 
 fn millielectronvolts(nanoelectronvolts: i128) -> Millielectronvolts {
   Millielectronvolts.from_ratio(Int(nanoelectronvolts), 1_000_000, :half_even)

@@ -1,3 +1,4 @@
+import csv
 import ./samples { Row, listing_of, rows_a, rows_b, survey_of, vanadium_a, vanadium_b }
 
 const within_25 = Criteria { max_distance: 25_000_000 }
@@ -52,4 +53,48 @@ test "a database's text can't add a line or an escape to the shortlist" {
   hostile = text([pair_with("\r\n\u{1b}[2J")], within_25)
   expect hostile.lines().size == text([pair_with("")], within_25).lines().size
   expect not hostile.contains("\u{1b}") and not hostile.contains("\r")
+}
+
+fn csv_rows(pairs: [Survey], criteria: Criteria = within_25) -> List<Text> {
+  csv_text(pairs, criteria).lines()[1..].map(line => "{line}")
+}
+
+test "CSV with nothing listed still has its header" {
+  expect csv_text([barely_unstable()], Criteria { max_distance: 0 }) == "{csv_header.join(",")}\n"
+}
+
+test "CSV gives distances to six places" {
+  expect csv_rows([barely_unstable()])
+    == ["1,Al,PtAl,50.0,0.000500,unstable,,A/PBE e3,0.0,0.000500,yes,"]
+}
+
+test "CSV can give the widest distances" {
+  high: List<Row> = [("PBE", "Pt", -1e9), ("PBE", "Al", -1e9), ("PBE", "Pt2Al", 1e9)]
+  low: List<Row> = [("PBE", "Pt", 1e9), ("PBE", "Al", 1e9), ("PBE", "PtAl", -1e9)]
+  rows = csv_rows([survey_of("Al", high, low)], Criteria { max_distance: Int.max_value() })
+  expect rows[1]
+    == "2,Al,Pt2Al,66.7,2333333333333.333334,unstable,,A/PBE e3,1333333333333.3,1333333333333.333334,yes,"
+}
+
+test "CSV notes an entry that wasn't measured" {
+  expect csv_rows([survey_of("Al", rows_a, rows_b)]).last()
+    == `,Al,,,,,,,,,,"Pt-Al: stable at Pt3Al, PtAl; 1 entry not measured"`
+}
+
+test "CSV replaces control characters as the reports do, and doesn't quote them" {
+  rows = csv_rows([pair_with("\r\n\u{200e}; ")])
+  expect rows.size == 5
+  expect rows[0].ends_with(",A/PBE\u{fffd}\u{fffd};  e4,-1000.0,0.000000,yes,")
+  expect rows[4] == ",Al,,,,,,,,,,\"database A, page 2: bad\u{fffd}\u{fffd}\u{fffd}; \""
+}
+
+test "whatever a database's text, CSV reads back with its report's words" (suffix: Text) {
+  pair = pair_with(suffix)
+  written = csv_text([pair], within_25)
+  rows = csv.rows(written, ',')
+  expect rows.size == 6 and written.count("\n") == 6 and rows.all(row => row.size == 12)
+
+  in_report = report.text(pair)
+  expect rows[1..4].all(row => row[7].starts_with("A/") and in_report.contains("  {row[7]}\n"))
+  expect in_report.starts_with("{rows[4][11]}\n") and in_report.ends_with("\n{rows[5][11]}\n")
 }

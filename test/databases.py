@@ -1,6 +1,7 @@
 #!/usr/bin/env python3
-# Runs the built program, $PROGRAM, against two databases served on $PORT. It checks the report
-# against exact fractions, and then tries listings far larger than any real one.
+# Runs the built program, $PROGRAM, against two databases served on $PORT. It checks the report and
+# the shortlist against exact fractions, and then tries listings far larger than any real one.
+import csv
 import http.server
 import json
 import os
@@ -12,17 +13,18 @@ import urllib.parse
 from fractions import Fraction
 
 PAGE_SIZE = 50
-listings = {}  # By database, rows of (method, platinum atoms, aluminium atoms, energy in meV).
+listings = {}  # By database and metal, rows of (method, platinum atoms, its atoms, energy in meV).
 
 
 class Databases(http.server.BaseHTTPRequestHandler):
     def do_GET(self):
         url = urllib.parse.urlsplit(self.path)
-        rows = listings[url.path.removeprefix("/").removesuffix("/entries")]
-        start = (int(url.query.removeprefix("elements=Pt,Al&page=")) - 1) * PAGE_SIZE
+        metal, number = re.fullmatch(r"elements=Pt,(\w+)&page=(\d+)", url.query).groups()
+        rows = listings[url.path.removeprefix("/").removesuffix("/entries"), metal]
+        start = (int(number) - 1) * PAGE_SIZE
         entries = [
-            {"id": f"e{i}", "formula": formula(pt, al), "method": method, "energy": energy / 1000}
-            for i, (method, pt, al, energy) in enumerate(rows[start : start + PAGE_SIZE], start)
+            {"id": f"e{i}", "formula": formula(pt, n, metal), "method": method, "energy": mev / 1000}
+            for i, (method, pt, n, mev) in enumerate(rows[start : start + PAGE_SIZE], start)
         ]
         page = {"pages": -(-len(rows) // PAGE_SIZE), "total": len(rows), "entries": entries}
         body = json.dumps(page).encode()
@@ -35,21 +37,24 @@ class Databases(http.server.BaseHTTPRequestHandler):
         pass
 
 
-def formula(pt, al):
-    return "".join(f"{symbol}{n if n > 1 else ''}" for symbol, n in [("Pt", pt), ("Al", al)] if n)
+def formula(pt, al, metal):
+    return "".join(f"{symbol}{n if n > 1 else ''}" for symbol, n in [("Pt", pt), (metal, al)] if n)
 
 
-def name(share):
-    return formula(share.denominator - share.numerator, share.numerator)
+def name(share, metal="Al"):
+    return formula(share.denominator - share.numerator, share.numerator, metal)
+
+
+def output_of(*args):
+    url = f"http://127.0.0.1:{server.server_port}"
+    env = {**os.environ, "DATABASE_A_URL": f"{url}/a", "DATABASE_B_URL": f"{url}/b"}
+    return subprocess.check_output([os.environ["PROGRAM"], *args], env=env, text=True, timeout=120)
 
 
 def run(a, b):
     """Returns the cells of the report's verdicts and of its disagreements."""
-    listings.update(a=a, b=b)
-    url = f"http://127.0.0.1:{server.server_port}"
-    env = {**os.environ, "DATABASE_A_URL": f"{url}/a", "DATABASE_B_URL": f"{url}/b"}
-    report = subprocess.check_output([os.environ["PROGRAM"], "Al"], env=env, text=True, timeout=120)
-    verdicts, _, disagreements = report.partition("Disagreements")
+    listings["a", "Al"], listings["b", "Al"] = a, b
+    verdicts, _, disagreements = output_of("Al").partition("Disagreements")
     return [
         [re.split(" {2,}", line) for line in table.splitlines()[1:] if line.startswith("Pt")]
         for table in (verdicts, disagreements)
@@ -128,6 +133,51 @@ def check_against_fractions(seed):
     assert [(row[0], row[4]) for row in disagreements] == disputed, seed
 
 
+def check_shortlist(seed):
+    rng = random.Random(seed)
+    metals, limit = ["V", "Al", "Ni"], rng.randrange(60)
+    low, high = rng.choice(["0", "16.7", "33.3"]), rng.choice(["66.7", "83.3", "100"])
+    ranked = []
+    for metal in metals:
+        methods = [random_rows(rng, method) for method in ("PBE", "SCAN", "PBE")]
+        listings["a", metal], listings["b", metal] = methods[0] + methods[1], methods[2]
+        points = [formation_energies(rows) for rows in methods]
+        by_method = dict(zip(["A/PBE", "A/SCAN", "B/PBE"], map(findings, points)))
+        for x, (_, distance) in findings(sum(points, [])).items():
+            own = {label: found[x][1] for label, found in by_method.items() if x in found}
+            support = sum(d <= limit for d in own.values())
+            if support and Fraction(low) <= round(100 * (1 - x), 1) <= Fraction(high):
+                standing = (len(own) - support, -support, max(own.values()), 1 - x, metal)
+                ranked.append((standing, name(x, metal), distance, own))
+
+    expected = [
+        (str(rank), alloy, label, distance, own_distance)
+        for rank, (_, alloy, distance, own) in enumerate(sorted(ranked), 1)
+        for label, own_distance in own.items()
+    ]
+    options = ["--shortlist", str(limit), "--min-pt", low, "--max-pt", high, "--csv"]
+    rows = csv.DictReader(output_of(*options, *metals).splitlines())
+    for row, (rank, alloy, label, distance, own_distance) in zip(rows, expected, strict=True):
+        assert (row["rank"], row["alloy"], row["entry"].split()[0]) == (rank, alloy, label), seed
+        assert row["verdict"] == ("unstable" if distance else "stable"), (seed, row)
+        assert row["supports"] == ("yes" if own_distance <= limit else "no"), (seed, row)
+
+        # The pure metals and the distance are each rounded by less than a billionth of an eV.
+        for column, exact in [("above_line", distance), ("own_above_line", own_distance)]:
+            assert abs(Fraction(row[column]) - exact) < Fraction("0.000002"), (seed, row)
+
+
+def check_large_shortlist(atoms):
+    """Every alloy of 28 metals is stable by both methods, so they're ranked by share and symbol."""
+    metals = "Sc Ti V Cr Mn Fe Co Ni Cu Zn Y Zr Nb Mo Tc Ru Rh Pd Ag Cd Hf Ta W Re Os Ir Au Hg".split()
+    rows = [("PBE", pt, atoms - pt, -pt * (atoms - pt)) for pt in range(atoms + 1)]
+    listings.update({(database, metal): rows for database in "ab" for metal in metals})
+    expected = [name(1 - Fraction(pt, atoms), m) for pt in range(1, atoms) for m in sorted(metals)]
+    lines = output_of("--shortlist", "0", *metals).splitlines()
+    assert lines[0] == f"Shortlist: {len(expected)} alloys"
+    assert [line.split()[1] for line in lines[3:-1]] == expected
+
+
 def check_large_listings(atoms):
     """A's alloys lie on a parabola, so all are stable. B's are all above its pure metals."""
     pure = [("PBE", 1, 0, 0), ("PBE", 0, 1, 0)]
@@ -142,4 +192,6 @@ server = http.server.ThreadingHTTPServer(("127.0.0.1", int(os.environ["PORT"])),
 threading.Thread(target=server.serve_forever, daemon=True).start()
 for seed in range(30):
     check_against_fractions(seed)
+    check_shortlist(seed)
 check_large_listings(100_000)
+check_large_shortlist(3_500)

@@ -59,10 +59,15 @@ pub fn compare(
       == any own in comparison.by_method { not agrees(own, comparison.combined, tolerance) }
   }
 
-  by_composition = own_verdicts(calculations).group_by(verdict => verdict.composition())
+  var by_composition = own_verdicts(calculations).group_by(verdict => verdict.composition())
   var found = List<Comparison>()
   for verdict in combined {
-    by_method = by_composition.get(verdict.composition()) else panic("some method calculated it")
+    invariant every composition, sides in by_composition {
+      are_all_sides(sides, composition, calculations)
+    }
+
+    by_method =
+      by_composition.swap_remove(verdict.composition()) else panic("some method calculated it")
     var comparison = Comparison { combined: verdict, by_method, is_disputed: false }
     comparison.is_disputed = comparison.differs(tolerance)
     prove has_every_side(comparison, calculations)
@@ -120,14 +125,21 @@ spec fn speaks_for(verdicts: [Verdict], calculation: Calculation) -> Bool {
 }
 
 // Whether `by_method` has the own verdict of each method that calculated the composition.
-spec fn has_every_side(candidate: Comparison, calculations: [Calculation]) -> Bool {
-  composition = candidate.combined.composition()
-  (every own in candidate.by_method {
+spec fn are_all_sides(
+  by_method: [Verdict],
+  composition: Formula,
+  calculations: [Calculation],
+) -> Bool {
+  (every own in by_method {
     own.composition() == composition and is_own_verdict(own, calculations)
   })
     and every calculation in calculations {
-      if calculation.composition() == composition { speaks_for(candidate.by_method, calculation) }
+      if calculation.composition() == composition { speaks_for(by_method, calculation) }
     }
+}
+
+spec fn has_every_side(comparison: Comparison, calculations: [Calculation]) -> Bool {
+  are_all_sides(comparison.by_method, comparison.combined.composition(), calculations)
 }
 
 spec fn agrees(own: Verdict, combined: Verdict, tolerance: Int) -> Bool {

@@ -59,7 +59,15 @@ pub fn compare(
       == any own in comparison.by_method { not agrees(own, comparison.combined, tolerance) }
   }
 
-  var by_composition = own_verdicts(calculations).group_by(verdict => verdict.composition())
+  all_sides = own_verdicts(calculations)
+  var by_composition = all_sides.group_by(verdict => verdict.composition())
+  prove every composition, sides in by_composition {
+    are_all_sides(sides, composition, calculations)
+  } by {
+    prove sides == of_composition(all_sides, composition)
+    group_has_all_sides(all_sides, composition, calculations)
+  }
+
   var found = List<Comparison>()
   for verdict in combined {
     invariant every composition, sides in by_composition {
@@ -88,6 +96,7 @@ fn Comparison.differs(self, tolerance: i128) -> Bool {
 fn own_verdicts(calculations: [Calculation]) -> List<Verdict> {
   claim every own in result { is_own_verdict(own, calculations) }
   claim every calculation in calculations { speaks_for(result, calculation) }
+  claim result.all_distinct(own => (own.lowest.method, own.composition()))
 
   var found = List<Verdict>()
   by_method = calculations.group_by(calculation => calculation.method)
@@ -95,6 +104,9 @@ fn own_verdicts(calculations: [Calculation]) -> List<Verdict> {
     invariant every calculation in calculations {
       _rest.has(calculation.method) or speaks_for(found, calculation)
     }
+
+    invariant every verdict in found { not _rest.has(verdict.lowest.method) }
+    invariant found.all_distinct(verdict => (verdict.lowest.method, verdict.composition()))
 
     prove own == of_method(calculations, method)
     verdicts = stability.verdicts(own)
@@ -116,6 +128,7 @@ spec fn is_own_verdict(own: Verdict, calculations: [Calculation]) -> Bool {
   alone = of_method(calculations, own.lowest.method)
   stability.is_lowest(own.lowest, alone)
     and own.is_stable() == hull.no_mixture_beats(own.lowest.point, stability.all_points(alone))
+    and stability.has_true_distance(own, alone)
 }
 
 spec fn speaks_for(verdicts: [Verdict], calculation: Calculation) -> Bool {
@@ -124,15 +137,18 @@ spec fn speaks_for(verdicts: [Verdict], calculation: Calculation) -> Bool {
   }
 }
 
-// Whether `by_method` has the own verdict of each method that calculated the composition.
+// Whether `by_method` has the own verdict of each method that calculated the composition, once.
 spec fn are_all_sides(
   by_method: [Verdict],
   composition: Formula,
   calculations: [Calculation],
 ) -> Bool {
-  (every own in by_method {
-    own.composition() == composition and is_own_verdict(own, calculations)
-  })
+  opaque
+
+  by_method.all_distinct(own => own.lowest.method)
+    and (every own in by_method {
+      own.composition() == composition and is_own_verdict(own, calculations)
+    })
     and every calculation in calculations {
       if calculation.composition() == composition { speaks_for(by_method, calculation) }
     }

@@ -201,6 +201,19 @@ pub spec fn no_mixture_beats(point: Point, points: [Point]) -> Bool {
   }
 }
 
+// Whether `point` releases at most `limit` per atom by separating into any two of `points`. This is
+// what it means to be within that distance of their line, and it doesn't depend on finding the
+// line.
+pub spec fn is_near_line(point: Point, limit: Int, points: [Point]) -> Bool {
+  every left in points {
+    every right in points {
+      if span(left, point) > 0 and span(point, right) > 0 {
+        excess(point, left, right) <= limit * span(left, right) * point.cell.atoms()
+      }
+    }
+  }
+}
+
 pub proof fn support_rules_out_mixtures(point: Point, points: [Point]) {
   require is_supported(point, points)
   claim no_mixture_beats(point, points)

@@ -67,6 +67,8 @@ pub fn verdicts(calculations: [Calculation]) -> List<Verdict> {
     }
   }
 
+  claim every verdict in result { has_true_distance(verdict, calculations) }
+
   alloys = lowest_of_each_composition(calculations)
   var points: List<Point> = [pure_platinum]
   for alloy in alloys { points.push(alloy.point) }
@@ -82,6 +84,10 @@ pub fn verdicts(calculations: [Calculation]) -> List<Verdict> {
 
   proof each_alloy_has_its_verdict(found, alloys, calculations)
   proof products_are_stable(found, points, places, calculations)
+  prove every verdict in found { has_true_distance(verdict, calculations) } by {
+    distance_is_true(verdict, found, calculations)
+  }
+
   found
 }
 
@@ -95,6 +101,18 @@ pub spec fn has_one_for_each_composition(found: [Verdict], calculations: [Calcul
 pub spec fn is_lowest(lowest: Calculation, calculations: [Calculation]) -> Bool {
   calculations.has(lowest) and every other in calculations {
     if other.composition() == lowest.composition() { is_no_higher(lowest.point, other.point) }
+  }
+}
+
+// Whether comparing the distance with any limit gives the exact answer, though it's rounded.
+pub spec fn has_true_distance(verdict: Verdict, calculations: [Calculation]) -> Bool {
+  opaque
+
+  every limit: Int {
+    if limit >= 0 {
+      (verdict.distance() <= limit)
+        == hull.is_near_line(verdict.lowest.point, limit, all_points(calculations))
+    }
   }
 }
 

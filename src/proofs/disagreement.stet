@@ -58,3 +58,29 @@ proof fn lowering_keeps_apart(high: Point, low: Point, lower: Point, limit: Int)
   require stability.is_no_higher(lower, low), not stability.is_within(high, low, limit)
   claim not stability.is_within(high, lower, limit)
 }
+
+spec fn of_composition(verdicts: [Verdict], composition: Formula) -> [Verdict] {
+  verdicts.filter(verdict => verdict.composition() == composition)
+}
+
+proof fn group_has_all_sides(
+  all_sides: [Verdict],
+  composition: Formula,
+  calculations: [Calculation],
+) {
+  require every own in all_sides { is_own_verdict(own, calculations) }
+  require every calculation in calculations { speaks_for(all_sides, calculation) }
+  require all_sides.all_distinct(own => (own.lowest.method, own.composition()))
+  claim are_all_sides(of_composition(all_sides, composition), composition, calculations)
+
+  sides = of_composition(all_sides, composition)
+  prove every own in sides {
+    own.composition() == composition and is_own_verdict(own, calculations)
+  }
+
+  prove sides.all_distinct(own => (own.lowest.method, own.composition()))
+  prove sides.all_distinct(own => own.lowest.method)
+  prove every calculation in calculations {
+    if calculation.composition() == composition { speaks_for(sides, calculation) }
+  }
+}

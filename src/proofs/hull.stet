@@ -277,3 +277,77 @@ proof fn chain_grows(points: [Point], chain: [Size], next: Size) {
     old_edge_stays_beneath(points, chain[v - 1], chain[v], end, next)
   }
 }
+
+proof fn spans_add_up(left: Point, point: Point, right: Point) {
+  require span(left, point) > 0, span(point, right) > 0
+  claim span(left, right) > 0
+}
+
+pub proof fn unbeaten_is_near_line(point: Point, limit: Int, points: [Point]) {
+  require no_mixture_beats(point, points), limit >= 0
+  claim is_near_line(point, limit, points)
+
+  prove every left in points {
+    every right in points {
+      if span(left, point) > 0 and span(point, right) > 0 {
+        excess(point, left, right) <= limit * span(left, right) * point.cell.atoms()
+      }
+    }
+  } by {
+    spans_add_up(left, point, right)
+    if excess(point, left, right) > 0 { excess_gives_a_better_mixture(point, left, right, points) }
+  }
+}
+
+// The line through `c` and `d` is beneath `left` and `right`, so `point` is no further above
+// theirs.
+proof fn floor_is_furthest(
+  point: Point,
+  left: Point,
+  right: Point,
+  c: Point,
+  d: Point,
+  limit: Int,
+) {
+  require span(left, point) > 0, span(point, right) > 0, span(c, d) > 0
+  require excess(left, c, d) >= 0, excess(right, c, d) >= 0
+  require excess(point, c, d) <= limit * span(c, d) * point.cell.atoms()
+  claim excess(point, left, right) <= limit * span(left, right) * point.cell.atoms()
+
+  spans_add_up(left, point, right)
+  heights_blend(point, left, right, c, d)
+  product_sign(span(point, right), excess(left, c, d))
+  product_sign(span(left, point), excess(right, c, d))
+  product_sign(span(left, right), limit * span(c, d) * point.cell.atoms() - excess(point, c, d))
+  product_sign(
+    span(c, d),
+    limit * span(left, right) * point.cell.atoms() - excess(point, left, right),
+  )
+}
+
+pub proof fn height_decides_nearness(
+  height: Int,
+  point: Point,
+  c: Point,
+  d: Point,
+  points: [Point],
+  limit: Int,
+) {
+  require points.has(c), points.has(d), is_floor(c, d, points)
+  require span(c, point) > 0, span(point, d) > 0, is_height(height, point, c, d)
+  claim (height <= limit) == is_near_line(point, limit, points)
+
+  prove (height <= limit) == (excess(point, c, d) <= limit * span(c, d) * point.cell.atoms())
+
+  if height <= limit {
+    prove every left in points {
+      every right in points {
+        if span(left, point) > 0 and span(point, right) > 0 {
+          excess(point, left, right) <= limit * span(left, right) * point.cell.atoms()
+        }
+      }
+    } by {
+      floor_is_furthest(point, left, right, c, d, limit)
+    }
+  }
+}

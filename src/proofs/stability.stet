@@ -233,3 +233,40 @@ proof fn scaling_keeps_shares(
   claim if hull.gives_back(a, share, large, b) { hull.gives_back(a, share, small, b) }
   claim if hull.gives_back(a, share, b, large) { hull.gives_back(a, share, b, small) }
 }
+
+proof fn distance_is_true(verdict: Verdict, found: [Verdict], calculations: [Calculation]) {
+  require every other in found { calculations.has(other.lowest) }
+  require match verdict.separation {
+    some(separation) =>
+      is_into_stable_products(separation, verdict.lowest.point, found, calculations)
+    none => hull.no_mixture_beats(verdict.lowest.point, all_points(calculations))
+  }
+
+  claim has_true_distance(verdict, calculations)
+
+  (alloy, points) = (verdict.lowest.point, all_points(calculations))
+  prove every limit: Int {
+    if limit >= 0 {
+      (verdict.distance() <= limit) == hull.is_near_line(alloy, limit, points)
+    }
+  } by {
+    if verdict.separation is some(separation) {
+      prove every left: Point {
+        every right: Point {
+          if is_called_stable(left, found)
+              and is_called_stable(right, found)
+              and hull.is_floor(left, right, points)
+              and is_between(separation, alloy, left, right) {
+            (separation.distance <= limit) == hull.is_near_line(alloy, limit, points)
+          }
+        }
+      } by {
+        is_among_all_points(left, calculations)
+        is_among_all_points(right, calculations)
+        hull.height_decides_nearness(separation.distance, alloy, left, right, points, limit)
+      }
+    } else {
+      hull.unbeaten_is_near_line(alloy, limit, points)
+    }
+  }
+}

@@ -89,6 +89,9 @@ pub type Percent = Decimal(1)
 
 // The share of platinum as it's printed, which is what a shortlist's limits go by.
 pub fn platinum_share(composition: Formula) -> Percent {
+  claim 2 * (result.units * composition.atoms() - 1000 * composition.platinum).abs()
+    <= composition.atoms()
+
   Percent.from_ratio(100 * composition.platinum, composition.atoms(), :half_even)
     else panic("a share is at most the whole")
 }

@@ -29,6 +29,25 @@ fn Candidate.methods_against(self) -> Int { @comparison.by_method.size - @method
 
 // Returns the listed alloys, best first.
 pub fn rank(pairs: [Survey], criteria: Criteria) -> List<Candidate> {
+  // No alloy that qualifies is left out, and none is listed twice.
+  claim every pair in pairs {
+    every comparison in pair.comparisons {
+      if qualifies(comparison, criteria) { is_listed(comparison, pair, result) }
+    }
+  }
+
+  claim result.size == pairs.sum(pair => pair.comparisons.count(each => qualifies(each, criteria)))
+
+  // Whatever the limits, a listed alloy has the very comparison that its pair's report is made
+  // from.
+  claim every candidate in result {
+    pairs.has(candidate.pair)
+      and candidate.pair.comparisons.has(candidate.comparison)
+      and qualifies(candidate.comparison, criteria)
+      and candidate.methods_for
+        == candidate.comparison.by_method.count(own => own.distance() <= criteria.max_distance)
+  }
+
   var listed = List<Candidate>()
   for pair in pairs {
     for comparison in pair.comparisons {
@@ -45,6 +64,18 @@ pub fn rank(pairs: [Survey], criteria: Criteria) -> List<Candidate> {
 
   listed.sort_with((a, b) => a.comes_before(b))
   listed
+}
+
+spec fn qualifies(comparison: Comparison, criteria: Criteria) -> Bool {
+  share = hull.platinum_share(comparison.combined.composition())
+  not (share < criteria.min_platinum or share > criteria.max_platinum)
+    and any own in comparison.by_method { own.distance() <= criteria.max_distance }
+}
+
+spec fn is_listed(comparison: Comparison, pair: Survey, listed: [Candidate]) -> Bool {
+  any candidate in listed {
+    candidate.pair == pair and candidate.comparison == comparison
+  }
 }
 
 fn Candidate.comes_before(self, other: Candidate) -> Bool {

@@ -1,5 +1,5 @@
-// platinum [--tolerance MEV] [--shortlist MEV [--min-pt PERCENT] [--max-pt PERCENT] [--csv]]
-// METAL...
+// platinum [--tolerance MEV] METAL...
+// platinum [--tolerance MEV] --shortlist MEV [--min-pt PERCENT] [--max-pt PERCENT] [--csv] METAL...
 //
 // Reports the stable alloys of platinum with each metal, or ranks those of all the metals in one
 // shortlist. DATABASE_A_URL and DATABASE_B_URL say where the two databases are.
@@ -83,6 +83,10 @@ fn report_pairs(a: database.Client, b: database.Client, options: Options) -> Exi
       and tolerance == options.tolerance.units
   }
 
+  // No pair is kept from a shortlist, so it can't look complete by leaving one out.
+  claim before shortlist_report.text(given, _) { has_every_pair(given) }
+  claim before shortlist_report.csv_text(given, _) { has_every_pair(given) }
+
   var exit = Exit.complete, pairs = List<Survey>()
   for i, partner in Set.of(options.partners).keys() {
     (from_a, from_b) = tasks.all(() => a.read_pair(partner), () => b.read_pair(partner))
@@ -108,6 +112,10 @@ fn report_pairs(a: database.Client, b: database.Client, options: Options) -> Exi
   }
 
   exit
+}
+
+spec fn has_every_pair(pairs: [Survey]) -> Bool {
+  every survey.combine(_, _, _, _) returned found { pairs.has(found) }
 }
 
 spec fn has_provisional_pair() -> Bool {

@@ -60,9 +60,14 @@ pub fn verdict_text(verdict: Verdict, found: Survey) -> Text {
   marked(if verdict.is_stable() { "stable" } else { "unstable" }, found.is_provisional())
 }
 
-// Whether a row of either table gives this verdict, with the mark exactly if the pair has a gap.
+// Whether a row of either table gives this verdict.
 spec fn shows(row: [Text], verdict: Verdict, found: Survey) -> Bool {
-  row.get(4) == match (verdict.is_stable(), found.gaps.is_empty()) {
+  row.size > 4 and says(row[4], verdict, found)
+}
+
+// Whether a cell gives this verdict, with the mark exactly if the pair has a gap.
+pub spec fn says(cell: Str, verdict: Verdict, found: Survey) -> Bool {
+  cell == match (verdict.is_stable(), found.gaps.is_empty()) {
     (true, true) => "stable"
     (false, true) => "unstable"
     (true, false) => "stable (provisional)"

@@ -11,12 +11,25 @@ import ./survey { Survey }
 type Millielectronvolts = Decimal(6)
 
 pub fn text(pairs: [Survey], criteria: Criteria) -> Text {
+  claim result.starts_with(heading(shortlist.rank(pairs, criteria).size, pairs))
+  claim result.ends_with(incomplete(pairs))
+
   listed = shortlist.rank(pairs, criteria)
-  sections = [heading(listed.size, pairs), ranking(listed), incomplete(pairs)]
-  sections.filter(section => not section.is_empty()).join("\n")
+  heading(listed.size, pairs) + ranking(listed) + incomplete(pairs)
 }
 
 fn heading(count: Size, pairs: [Survey]) -> Text {
+  spec unmeasured = pairs.sum(pair => pair.unmeasured.size)
+  spec has_gap = any pair in pairs { pair.gaps.size > 0 }
+  claim if has_gap { result.ends_with(" (provisional)\n") }
+  claim match (unmeasured, has_gap) {
+    (0, _) => true
+    (1, false) => result.ends_with("; 1 entry not measured\n")
+    (1, true) => result.ends_with("; 1 entry not measured (provisional)\n")
+    (_, false) => result.ends_with("; {unmeasured} entries not measured\n")
+    (_, true) => result.ends_with("; {unmeasured} entries not measured (provisional)\n")
+  }
+
   summary: Text = match count {
     0 => "no alloys"
     1 => "1 alloy"
@@ -28,12 +41,18 @@ fn heading(count: Size, pairs: [Survey]) -> Text {
 }
 
 fn ranking(listed: [Candidate]) -> Text {
+  claim listed.is_empty() or any unicode.format_table(cells, _) returned written {
+    shows_all(cells, listed) and result.contains(written)
+  }
+
   if listed.is_empty() { return "" }
 
   var rows: List<List<Text>> = [
     ["Rank", "Alloy", "% Pt", "Support", "Above line", "Verdict", "Differs in", "Each method"],
   ]
   for at, candidate in listed {
+    invariant shows_all(rows, listed[..at])
+
     comparison = candidate.comparison
     rows.push([
       "{at + 1}",
@@ -47,7 +66,17 @@ fn ranking(listed: [Candidate]) -> Text {
     ])
   }
 
-  unicode.format_table(rows, [:right, :left, :right, :left, :right]) + report.units
+  "\n" + unicode.format_table(rows, [:right, :left, :right, :left, :right]) + report.units
+}
+
+// Whether the rows under the header give these alloys' verdicts, in order, and no others.
+spec fn shows_all(rows: [List<Text>], listed: [Candidate]) -> Bool {
+  rows.size == listed.size + 1 and every i in 0..listed.size { shows(rows[i + 1], listed[i]) }
+}
+
+// The verdict is in the same column of the table and the CSV.
+spec fn shows(row: [Text], candidate: Candidate) -> Bool {
+  row.size > 5 and report.says(row[5], candidate.comparison.combined, candidate.pair)
 }
 
 fn each_method_text(candidate: Candidate) -> Text {
@@ -57,18 +86,45 @@ fn each_method_text(candidate: Candidate) -> Text {
 }
 
 fn incomplete(pairs: [Survey]) -> Text {
-  lines = pairs.flat_map(pair => notes(pair))
-  if lines.is_empty() { return "" }
-  "Incomplete:\n" + lines.map(line => "{line}\n").join("")
+  claim if any pair in pairs { lacks_something(pair) } {
+    result.bytes
+      == "\nIncomplete:\n".bytes + all_notes(pairs).flat_map(note => "{note.line}\n".bytes)
+  }
+
+  notes = all_notes(pairs)
+  if notes.is_empty() { return "" }
+
+  var written: Text = "\nIncomplete:\n"
+  for note in notes { written.add("{note.line}\n") }
+  written
 }
 
-// The lines that say what a pair lacks. A complete pair has none.
-fn notes(pair: Survey) -> List<Text> {
-  if not pair.is_incomplete() { return [] }
+// A line that says what a pair lacks.
+data Note { partner: Text, line: Text }
 
-  var lines: List<Text> = [report.heading(pair).trim_suffix("\n")]
-  lines.append(report.gap_lines(pair))
-  lines
+fn all_notes(pairs: [Survey]) -> List<Note> {
+  claim result.size == pairs.sum(pair => if lacks_something(pair) { 1 + pair.gaps.size } else { 0 })
+  claim every pair in pairs {
+    if lacks_something(pair) {
+      any note in result {
+        note.partner == pair.partner and note.line + "\n" == report.heading(pair)
+      }
+    }
+  }
+
+  var notes = List<Note>()
+  for pair in pairs {
+    if not pair.is_incomplete() { continue }
+
+    notes.push(Note { partner: pair.partner, line: report.heading(pair).trim_suffix("\n") })
+    notes.append(report.gap_lines(pair).map(line => Note { partner: pair.partner, line }))
+  }
+
+  notes
+}
+
+spec fn lacks_something(pair: Survey) -> Bool {
+  pair.gaps.size > 0 or pair.unmeasured.size > 0 or pair.verdicts.size == 0
 }
 
 const csv_header: List<Text> = [
@@ -77,6 +133,13 @@ const csv_header: List<Text> = [
 ]
 
 pub fn csv_text(pairs: [Survey], criteria: Criteria) -> Text {
+  claim last csv.Writer.take_text(_) returned written and written == result
+  claim every note in all_notes(pairs) {
+    any csv.Writer.write_row(_, row) returned _ {
+      row.size == 12 and row[1] == note.partner and row[11] == note.line
+    }
+  }
+
   // A database's text never begins a field, so a spreadsheet can't take it for a formula.
   var out = csv.Writer.for_programs(',', line_ending: :lf)
   out.write_row(csv_header)
@@ -87,10 +150,8 @@ pub fn csv_text(pairs: [Survey], criteria: Criteria) -> Text {
     }
   }
 
-  for pair in pairs {
-    for note in notes(pair) {
-      out.write_row(["", pair.partner, "", "", "", "", "", "", "", "", "", note])
-    }
+  for note in all_notes(pairs) {
+    out.write_row(["", note.partner, "", "", "", "", "", "", "", "", "", note.line])
   }
 
   out.take_text()
@@ -103,6 +164,8 @@ fn method_row(
   own: Verdict,
   criteria: Criteria,
 ) -> List<Text> {
+  claim shows(result, candidate)
+
   [
     "{rank}",
     candidate.pair.partner,

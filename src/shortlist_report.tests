@@ -32,6 +32,26 @@ test "the heading counts the unmeasured entries of all pairs" {
     """)
 }
 
+test "methods come in the order of the disagreements table, whatever the limits leave out" {
+  pair = survey_of(
+    "Al",
+    pure_metals + [
+      ("SCAN", "Pt", -6.0),
+      ("SCAN", "Al", -4.0),
+      ("SCAN", "PtAl3", -18.0),
+      ("PBE", "PtAl", -11.0),
+      ("SCAN", "PtAl", -9.0),
+    ],
+    [],
+  )
+  expect report.text(pair).contains("A/SCAN e7\nPtAl   verdict        -500.0")
+
+  criteria = Criteria { ..within_25, min_platinum: each(0, 50) }
+  expect text([pair], criteria).contains("  A/SCAN 500.0, A/PBE 0.0\n")
+  expect csv_rows([pair], criteria).last_items(2).map(row => row.split(',').get(7))
+    == ["A/SCAN e7", "A/PBE e6"]
+}
+
 // By itself, A finds PtAl just above the line.
 fn barely_unstable() -> Survey {
   survey_of("Al", pure_metals + [("PBE", "PtAl", -9.999999)], [])

@@ -105,12 +105,14 @@ fn own_verdicts(calculations: [Calculation]) -> List<Verdict> {
       _rest.has(calculation.method) or speaks_for(found, calculation)
     }
 
+    invariant every verdict in found { is_own_verdict(verdict, calculations) }
     invariant every verdict in found { not _rest.has(verdict.lowest.method) }
     invariant found.all_distinct(verdict => (verdict.lowest.method, verdict.composition()))
 
     prove own == of_method(calculations, method)
     verdicts = stability.verdicts(own)
     prove every verdict in verdicts { verdict.lowest.method == method }
+    prove every verdict in verdicts { is_own_verdict(verdict, calculations) }
     found.append(verdicts)
   }
 

@@ -64,7 +64,6 @@ pub fn compare(
   prove every composition, sides in by_composition {
     are_all_sides(sides, composition, calculations)
   } by {
-    prove sides == of_composition(all_sides, composition)
     group_has_all_sides(all_sides, composition, calculations)
   }
 
@@ -78,7 +77,6 @@ pub fn compare(
       by_composition.swap_remove(verdict.composition()) else panic("some method calculated it")
     var comparison = Comparison { combined: verdict, by_method, is_disputed: false }
     comparison.is_disputed = comparison.differs(tolerance)
-    prove has_every_side(comparison, calculations)
     found.push(comparison)
   }
 

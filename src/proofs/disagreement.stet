@@ -74,10 +74,6 @@ proof fn group_has_all_sides(
   claim are_all_sides(of_composition(all_sides, composition), composition, calculations)
 
   sides = of_composition(all_sides, composition)
-  prove every own in sides {
-    own.composition() == composition and is_own_verdict(own, calculations)
-  }
-
   prove sides.all_distinct(own => (own.lowest.method, own.composition()))
   prove sides.all_distinct(own => own.lowest.method)
   prove every calculation in calculations {

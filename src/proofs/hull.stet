@@ -315,7 +315,7 @@ proof fn floor_is_furthest(
   claim excess(point, left, right) <= limit * span(left, right) * point.cell.atoms()
 
   spans_add_up(left, point, right)
-  heights_blend(point, left, right, c, d)
+  heights_blend(point, left, right, c, d)  // The first two terms of this blend aren't negative.
   product_sign(span(point, right), excess(left, c, d))
   product_sign(span(left, point), excess(right, c, d))
   product_sign(span(left, right), limit * span(c, d) * point.cell.atoms() - excess(point, c, d))

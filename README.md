@@ -1,6 +1,6 @@
 # Stable platinum mixtures
 
-A command that pages through two databases of calculated energies, and finds which alloys of platinum with one other metal are stable. It measures each entry against the pure metals from the same method, and draws the lower convex hull, the line beneath all those formation energies. It reports the stable compositions, how far above the line each other one is and what it would separate into, and where methods disagree.
+A command that pages through two databases of calculated energies, and finds which alloys of platinum with one other metal are stable. It measures each entry against the pure metals from the same method, and draws the lower convex hull, the line beneath all those formation energies. It reports the stable compositions, how far above the line each other one is and what it would separate into, and where methods disagree. It can also rank the alloys of many metals in one shortlist.
 
 ## Running it
 
@@ -43,6 +43,32 @@ A page gets three tries. If an answer that's worth retrying asks for a wait, by 
 
 If anything for a pair couldn't be read, all its verdicts say "(provisional)", and the report lists what's missing. The exit code is 0 if everything was read, 1 if any pair is provisional, and 2 for a wrong command line or address.
 
+## A shortlist for many metals
+
+`--shortlist MEV` prints one ranked list for all the metals named, in place of their reports. Reading and exit codes are the same. On the demo, `tmp/main --shortlist 25 Al` prints:
+
+    Shortlist: 3 alloys; 1 entry not measured
+
+    Rank  Alloy  % Pt  Support  Above line  Verdict   Differs in       Each method
+       1  PtAl   50.0  2 of 2          0.0  stable    energy, by 40.0  A/PBE 0.0, B/SCAN 0.0
+       2  Pt3Al  75.0  2 of 2          0.0  stable                     A/PBE 0.0, B/SCAN 0.0
+       3  Pt2Al  66.7  2 of 2         10.0  unstable  verdict          A/PBE 10.0, B/SCAN 0.0
+    Energies are in meV per atom, and percentages are of atoms.
+
+    Incomplete:
+    Pt-Al: stable at Pt3Al, PtAl; 1 entry not measured
+
+Each method that measured an alloy judges it by its own line. It's for the alloy if that distance, under `Each method`, is at most MEV meV per atom, and otherwise against. An alloy is listed if any method is for it, and `Support` counts those. `Above line`, `Verdict` and `Differs in` are those of the pair's report, so an alloy can have full support and still be far above the line beneath all methods.
+
+Fewest methods against comes first, then most methods for, then the smallest worst distance by a method's own line, then the smallest exact share of platinum, then the metal's symbol. Distances are compared before they're rounded for print.
+
+A pair is incomplete if it's provisional, has an entry that wasn't measured, or has no measured alloy. Such pairs come last, in the order named, each with its heading and what couldn't be read. The shortlist's heading counts the unmeasured entries of all pairs, and says "(provisional)" if any pair is.
+
+These options need `--shortlist`:
+
+- `--min-pt PERCENT` and `--max-pt PERCENT` leave out alloys whose % Pt, as printed, is below or above that figure. Each is from 0 to 100, with one decimal place at most, and the minimum can't be above the maximum. Alloys that are left out still shape the lines.
+- `--csv` prints only CSV, with a row for each method of each listed alloy. Its columns are `rank`, `metal`, `alloy`, `percent_pt`, `above_line`, `verdict` and `differs_in`, then that method's `entry`, `formation`, `own_above_line` and `supports`, and last `note`. Both distances have six decimal places. Each line about an incomplete pair is a row at the end, with only `metal` and `note`.
+
 ## What a database has to serve
 
 `GET ADDRESS/entries?elements=Pt,Al&page=1` returns a page of the calculations that have only those metals, including the pure ones, as in demo/a/entries. Pages count from 1. `pages` and `total` are the numbers of pages and entries in the whole listing. `energy` is in eV, for all the atoms of the formula as it's written. `id` is text, and with `method` it names one calculation. Other fields are ignored.
@@ -64,9 +90,12 @@ The numbers are those of the rules in NOTES.md. Beside each proof is where it st
 | 7 | A listing's entries are those of one reading. It has a gap if either reading does, or if they compare as different, and one of several pages has a gap unless it was read twice. | The comparison itself, that the entries are the first reading's, and that two readings catch any one change. |
 | 8 | If any entries weren't measured, the heading ends with how many, before any provisional mark. | That the list under the tables has a row for each, and that the heading is printed. |
 | 9 | Nothing. | That no request comes during a wait, that a short one costs no page, and that a database is used again after a long one. |
+| 10 | An alloy within the limits is picked exactly when some method's own distance is at most MEV, and no other is. That's so exactly when the method's lowest entry for it can't release more than MEV by separating into any two of that method's alloys or pure metals. % Pt is the share to the nearest tenth. | Reading the options, the order of the list, and that it's printed. |
+| 11 | Whatever the limits, a listed alloy carries the findings that its pair's report is written from, with each method that measured it once. Its verdict is written with the mark exactly when its pair is provisional. | The other columns of the table and the CSV, and that each method is written out, in order. |
+| 12 | Every pair that's read goes into the shortlist. Its text starts with a heading that counts all unmeasured entries, and has the mark if any pair is provisional. It ends with `Incomplete:` and the heading of each such pair, if there are any, and the CSV is given a row for each of those lines. | The words and order of the lines there that say what couldn't be read, the order of the pairs, the CSV's quoting, and that either is printed. |
 
 The proofs are about runs that finish, and don't rule out a crash. That the hull's points are in order is checked on every call, and arithmetic that overflowed would stop the program.
 
 They're also about the entries that came, with energies and pure metals rounded to a billionth of an eV. That rounding can break an exact tie between methods.
 
-The tests use fake databases that fail in many ways, ask for waits or change between pages, and compare verdicts and disagreements with slow searches on generated entries. test/databases.py compares the built program with exact fractions and runs it on 200,000 entries. It hasn't been run against a real database.
+The tests use fake databases that fail in many ways, ask for waits or change between pages, and compare verdicts, disagreements and shortlists with slow searches on generated entries. test/databases.py compares the built program with exact fractions and runs it on 200,000 entries, both for one metal and for a shortlist of 28. It hasn't been run against a real database.

@@ -91,7 +91,7 @@ The numbers are those of the rules in NOTES.md. Beside each proof is where it st
 | 8 | If any entries weren't measured, the heading ends with how many, before any provisional mark. | That the list under the tables has a row for each, and that the heading is printed. |
 | 9 | Nothing. | That no request comes during a wait, that a short one costs no page, and that a database is used again after a long one. |
 | 10 | An alloy within the limits is picked exactly when some method's own distance is at most MEV, and no other is. That's so exactly when the method's lowest entry for it can't release more than MEV by separating into any two of that method's alloys or pure metals. % Pt is the share to the nearest tenth. | Reading the options, the order of the list, and that it's printed. |
-| 11 | Whatever the limits, a listed alloy carries the findings that its pair's report is written from, with each method that measured it once. Its verdict is written with the mark exactly when its pair is provisional. | The other columns of the table and the CSV, and that each method is written out, in order. |
+| 11 | Whatever the limits, a listed alloy carries the findings that its pair's report is written from, with each method that measured it once. Its verdict is written with the mark exactly when its pair is provisional. | The other columns of the table and the CSV, that each method is written out, in order, and that the rows are put together and printed. |
 | 12 | Every pair that's read goes into the shortlist. Its text starts with a heading that counts all unmeasured entries, and has the mark if any pair is provisional. It ends with `Incomplete:` and the heading of each such pair, if there are any, and the CSV is given a row for each of those lines. | The words and order of the lines there that say what couldn't be read, the order of the pairs, the CSV's quoting, and that either is printed. |
 
 The proofs are about runs that finish, and don't rule out a crash. That the hull's points are in order is checked on every call, and arithmetic that overflowed would stop the program.

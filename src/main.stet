@@ -83,7 +83,7 @@ fn report_pairs(a: database.Client, b: database.Client, options: Options) -> Exi
       and tolerance == options.tolerance.units
   }
 
-  // No pair is kept from a shortlist, so it can't look complete by leaving one out.
+  // A shortlist is given every pair that was read, so it can't look complete by missing one.
   claim before shortlist_report.text(given, _) { has_every_pair(given) }
   claim before shortlist_report.csv_text(given, _) { has_every_pair(given) }
 

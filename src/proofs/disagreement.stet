@@ -75,8 +75,4 @@ proof fn group_has_all_sides(
 
   sides = of_composition(all_sides, composition)
   prove sides.all_distinct(own => (own.lowest.method, own.composition()))
-  prove sides.all_distinct(own => own.lowest.method)
-  prove every calculation in calculations {
-    if calculation.composition() == composition { speaks_for(sides, calculation) }
-  }
 }

@@ -16,9 +16,12 @@ None.
 10. An alloy within the platinum limits is on the shortlist exactly when some method, by itself, puts it within MEV of its line.
 11. A listed alloy shows every method that measured it, with the verdict, distance and disagreement of its pair's report, whatever the limits.
 12. No shortlist, as text or CSV, looks complete when a pair is incomplete.
+13. With `--vote-by-name`, no name has more than one vote on an alloy.
+14. A name's vote is never for an alloy that a method of that name is against.
+15. If no name is in both databases, `--vote-by-name` changes nothing.
 
 ## Other rules
-- A method is a database and a name together, so "PBE" in A and "PBE" in B are two methods.
+- A method is a database and a name together, so "PBE" in A and "PBE" in B are two methods. With `--vote-by-name` they share a vote, but each still has its own pure metals and its own line.
 - Verdicts come from one line beneath all methods' points. That favours whichever method binds most strongly, and one whose only pure metal is a poor structure, such as a lone atom, can push every other method's alloys off the line. It shows as disagreements.
 - Of several entries for a composition or a pure metal, the lowest in energy per atom counts. The first wins a tie, with database A before B.
 - An alloy exactly on the line, after the rounding below, is stable. One that's above it by too little to show is printed as `<0.1`, never `0.0`.
@@ -37,4 +40,5 @@ None.
 - Reading goes on past a bad page. It stops, for that database and pair, if page 1 is unreadable, after three bad pages in a row, or at a wait of over 96 s.
 - A metal is named by its exact symbol, and metalloids such as Si count. One that's named twice is reported once, and counts once in a shortlist.
 - The shortlist ranks distances to a billionth of an eV, rounded up, as its CSV gives them. Two that are the same to that many places are a tie.
+- Votes rank the shortlist, and don't pick it (rule 10). So with `--vote-by-name`, an alloy that only A's PBE is for, and B's PBE is against, is listed with no vote for it. Its `0 of 1` ranks below `1 of 2` and above `1 of 3`, since fewest votes against comes first.
 - A figure's decimal places are counted without trailing zeros, so `--min-pt 66.70` is accepted.

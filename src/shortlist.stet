@@ -7,7 +7,12 @@ import ./stability { Verdict }
 import ./survey { Survey }
 
 // `max_distance` is in nano-electronvolts per atom.
-pub data Criteria { max_distance: i128, min_platinum: Percent = 0, max_platinum: Percent = 100 }
+pub data Criteria {
+  max_distance: i128,
+  min_platinum: Percent = 0,
+  max_platinum: Percent = 100,
+  vote_by_name: Bool = false,  // Whether methods with the same name share one vote.
+}
 
 fn Criteria.admits(self, composition: Formula) -> Bool {
   @min_platinum <= hull.platinum_share(composition) <= @max_platinum
@@ -16,16 +21,44 @@ fn Criteria.admits(self, composition: Formula) -> Bool {
 // Whether a method is for a composition, given the verdict from its own line.
 pub fn Criteria.is_met_by(self, own: Verdict) -> Bool { own.distance() <= @max_distance }
 
+pub data Support { votes_for: Size, votes: Size }
+
+fn Support.votes_against(self) -> Int { @votes - @votes_for }
+
+// Counts the votes on a composition, given the verdict of each method that measured it.
+fn Criteria.support(self, by_method: [Verdict]) -> Support {
+  claim if not @vote_by_name {
+    result.votes == by_method.size
+      and result.votes_for == by_method.count(own => own.distance() <= @max_distance)
+  }
+
+  if not @vote_by_name {
+    return Support { votes_for: by_method.count(own => @is_met_by(own)), votes: by_method.size }
+  }
+
+  votes = @votes_by_name(by_method)
+  Support { votes_for: votes.count((_, is_for) => is_for), votes: votes.size }
+}
+
+// Returns whether each name is for the composition, which takes all of its methods.
+fn Criteria.votes_by_name(self, by_method: [Verdict]) -> Map<Text, Bool> {
+  var votes = Map<Text, Bool>()
+  for own in by_method {
+    edit is_for = votes.get_or_insert(own.lowest.method.name, true)
+    is_for = is_for and @is_met_by(own)
+  }
+
+  votes
+}
+
 pub data Candidate {
   pair: read Survey,
   comparison: read Comparison,
-  methods_for: Size,
+  support: Support,
   worst_distance: i128,  // By any method's own line.
 }
 
 pub fn Candidate.composition(self) -> Formula { @comparison.combined.composition() }
-
-fn Candidate.methods_against(self) -> Int { @comparison.by_method.size - @methods_for }
 
 // Returns the listed alloys, best first.
 pub fn rank(pairs: [Survey], criteria: Criteria) -> List<Candidate> {
@@ -44,8 +77,7 @@ pub fn rank(pairs: [Survey], criteria: Criteria) -> List<Candidate> {
     pairs.has(candidate.pair)
       and candidate.pair.comparisons.has(candidate.comparison)
       and qualifies(candidate.comparison, criteria)
-      and candidate.methods_for
-        == candidate.comparison.by_method.count(own => own.distance() <= criteria.max_distance)
+      and candidate.support == criteria.support(candidate.comparison.by_method)
   }
 
   var listed = List<Candidate>()
@@ -53,12 +85,13 @@ pub fn rank(pairs: [Survey], criteria: Criteria) -> List<Candidate> {
     for comparison in pair.comparisons {
       if not criteria.admits(comparison.combined.composition()) { continue }
 
-      methods_for = comparison.by_method.count(own => criteria.is_met_by(own))
-      if methods_for == 0 { continue }
+      // One method is enough, even if its name's vote goes the other way.
+      if not comparison.by_method.any(own => criteria.is_met_by(own)) { continue }
 
+      support = criteria.support(comparison.by_method)
       worst_distance = comparison.by_method.map(own => own.distance()).max()
         else panic("some method calculated it")
-      listed.push(Candidate { pair, comparison, methods_for, worst_distance })
+      listed.push(Candidate { pair, comparison, support, worst_distance })
     }
   }
 
@@ -89,5 +122,5 @@ fn Candidate.comes_before(self, other: Candidate) -> Bool {
 
 // Lower is better.
 fn Candidate.standing(self) -> (Int, Int, i128) {
-  (@methods_against(), -@methods_for, @worst_distance)
+  (@support.votes_against(), -@support.votes_for, @worst_distance)
 }

@@ -63,6 +63,37 @@ test "the platinum limits go by the share as it's printed" {
   }
 }
 
+// A method that measured just one alloy, which is `distance` eV above its line.
+fn judging(method: Str, formula: Str, distance: F64) -> List<Row> {
+  pure_metals(method, "Al") + [(method, formula, distance)]
+}
+
+fn support_by_name(a: [Row], b: [Row]) -> List<Text> {
+  rank([survey_of("Al", a, b)], Criteria { max_distance: 0, vote_by_name: true })
+    .map(found => "{found.name()} {found.support.votes_for} of {found.support.votes}")
+}
+
+test "an alloy that one method is for stays listed, though its name votes against it" {
+  (a, b) = each((0.0, 1.0), (1.0, 0.0))
+  expect support_by_name(judging("PBE", "PtAl", a), judging("PBE", "PtAl", b)) == ["PtAl 0 of 1"]
+}
+
+test "an alloy with no vote for it is still ranked by its votes against" {
+  a = judging("PBE", "PtAl", 0.0) + judging("PBE", "Pt2Al", 0.0) + judging("PBE", "Pt3Al", 0.0)
+  b = judging("PBE", "PtAl", 1.0)
+    + judging("SCAN", "Pt2Al", 1.0)
+    + judging("HSE", "Pt2Al", 1.0)
+    + judging("SCAN", "Pt3Al", 9.0)
+  expect support_by_name(a, b) == ["Pt3Al 1 of 2", "PtAl 0 of 1", "Pt2Al 1 of 3"]
+}
+
+test "names share a vote only if they're written alike" {
+  a = judging("PBE", "PtAl", 0.0)
+  expect support_by_name(a, a) == ["PtAl 1 of 1"]
+  expect support_by_name(a, judging(each("pbe", "PBE ", " PBE", "PBEsol", "A/PBE"), "PtAl", 0.0))
+    == ["PtAl 2 of 2"]
+}
+
 // Metals, methods, cells and energies are few, so that they often meet and tie.
 table Metal | symbol: Str {
   vanadium  | "V"
@@ -73,6 +104,7 @@ table Source | database: Database | method: Str {
   a_pbe      | :a                 | "PBE"
   a_scan     | :a                 | "SCAN"
   b_pbe      | :b                 | "PBE"
+  b_scan     | :b                 | "SCAN"
 }
 
 type FewAtoms = Int where 1 <= it <= 3
@@ -128,6 +160,7 @@ test "the shortlist matches a search of each method's own plot" (
   samples: List<Sample>,
   electronvolts: SmallDistance,
   limits: (Tenths, Tenths)?,
+  vote_by_name: Bool,
 ) {
   max_distance = electronvolts * electronvolt
   (one, other) = limits else (0, 1000)
@@ -138,14 +171,19 @@ test "the shortlist matches a search of each method's own plot" (
       printed = (1000 * x + plot_atoms / 2) / plot_atoms
       if printed < low or printed > high { continue }
 
-      distances = Source.all.filter_map(source => {
-        distance_at(x, samples.filter(sample => sample.metal == metal and sample.source == source))
-      })
+      var distances = List<Int>(), voters = Set<Str>(), opponents = Set<Str>()
+      for source in Source.all {
+        own = samples.filter(sample => sample.metal == metal and sample.source == source)
+        distance = distance_at(x, own) else continue
+        distances.push(distance)
+        voter = if vote_by_name { source.method } else { source.name }
+        voters.add(voter)
+        if distance > max_distance { opponents.add(voter) }
+      }
 
-      against = distances.count(distance => distance > max_distance)
-      if against == distances.size { continue }
+      if distances.all(distance => distance > max_distance) { continue }
       worst = distances.max() else panic("a method is for it")
-      expected.push((against, against - distances.size, worst, x, metal.symbol))
+      expected.push((opponents.size, opponents.size - voters.size, worst, x, metal.symbol))
     }
   }
 
@@ -157,12 +195,27 @@ test "the shortlist matches a search of each method's own plot" (
     max_distance,
     min_platinum: Percent.units(low),
     max_platinum: Percent.units(high),
+    vote_by_name,
   }
 
   listed: List<(Int, Int, i128, Int, Text)> = rank(pairs, criteria).map(found => {
     x = plot_atoms * found.composition().platinum / found.composition().atoms()
-    (found.methods_against(), -found.methods_for, found.worst_distance, x, found.pair.partner)
+    support = found.support
+    (support.votes_against(), -support.votes_for, found.worst_distance, x, found.pair.partner)
   })
 
   expect listed == expected.sorted()
+}
+
+test "voting by name changes nothing if no name is in both databases" (
+  samples: List<Sample>,
+  electronvolts: SmallDistance,
+) {
+  pairs = Metal.all.map(metal => {
+    renamed: List<Row> = rows_of(samples, metal, :b).map(row => (row.0.lower_ascii(), row.1, row.2))
+    survey_of(metal.symbol, rows_of(samples, metal, :a), renamed)
+  })
+
+  criteria = Criteria { max_distance: electronvolts * electronvolt }
+  expect rank(pairs, Criteria { ..criteria, vote_by_name: true }) == rank(pairs, criteria)
 }

@@ -58,7 +58,7 @@ fn ranking(listed: [Candidate]) -> Text {
       "{at + 1}",
       candidate.composition().name(candidate.pair.partner),
       "{hull.platinum_share(candidate.composition())}",
-      "{candidate.methods_for} of {comparison.by_method.size}",
+      "{candidate.support.votes_for} of {candidate.support.votes}",
       report.distance_text(comparison.combined),
       report.verdict_text(comparison.combined, candidate.pair),
       report.subject_text(comparison),

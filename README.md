@@ -67,6 +67,7 @@ A pair is incomplete if it's provisional, has an entry that wasn't measured, or 
 These options need `--shortlist`:
 
 - `--min-pt PERCENT` and `--max-pt PERCENT` leave out alloys whose % Pt, as printed, is below or above that figure. Each is from 0 to 100, with one decimal place at most, and the minimum can't be above the maximum. Alloys that are left out still shape the lines.
+- `--vote-by-name` gives methods with the same name one vote on each alloy, so that PBE counts once though both databases have it. Names are compared exactly as they're written. A name votes if any of its methods measured the alloy. It's for the alloy if all that did are for it, and otherwise against. `Support` then gives the votes for, out of all the votes, and the order begins with fewest votes against, then most votes for. The same alloys are listed, so one can have `0 of 1`. `Each method` and the CSV's `supports` still give each method's own answer.
 - `--csv` prints only CSV, with a row for each method of each listed alloy. Its columns are `rank`, `metal`, `alloy`, `percent_pt`, `above_line`, `verdict` and `differs_in`, then that method's `entry`, `formation`, `own_above_line` and `supports`, and last `note`. Both distances have six decimal places. Each line about an incomplete pair is a row at the end, with only `metal` and `note`.
 
 ## What a database has to serve

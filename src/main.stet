@@ -1,5 +1,6 @@
 // platinum [--tolerance MEV] METAL...
-// platinum [--tolerance MEV] --shortlist MEV [--min-pt PERCENT] [--max-pt PERCENT] [--csv] METAL...
+// platinum [--tolerance MEV] --shortlist MEV [--min-pt PERCENT] [--max-pt PERCENT]
+//   [--vote-by-name] [--csv] METAL...
 //
 // Reports the stable alloys of platinum with each metal, or ranks those of all the metals in one
 // shortlist. DATABASE_A_URL and DATABASE_B_URL say where the two databases are.
@@ -28,10 +29,13 @@ data Options {
   shortlist: Tolerance?,
   min_pt: Share?,  // leave alloys with less platinum than this off the shortlist
   max_pt: Share?,  // leave alloys with more platinum than this off the shortlist
-  csv: Bool,       // print the shortlist as CSV
+  // give methods with the same name one vote on the shortlist, for an alloy only if none is against
+  vote_by_name: Bool,
+  csv: Bool,  // print the shortlist as CSV
 }
   where shortlist is not none or min_pt is none, "--min-pt needs --shortlist",
     shortlist is not none or max_pt is none, "--max-pt needs --shortlist",
+    shortlist is not none or not vote_by_name, "--vote-by-name needs --shortlist",
     shortlist is not none or not csv, "--csv needs --shortlist",
     (min_pt else 0) <= (max_pt else 100), "--min-pt is above --max-pt"
 
@@ -45,8 +49,12 @@ Options is cli.Cli {
 
 // Returns none unless a shortlist was asked for.
 fn Options.criteria(self) -> Criteria? {
-  max_distance = (try @shortlist).units
-  Criteria { max_distance, min_platinum: @min_pt else 0, max_platinum: @max_pt else 100 }
+  Criteria {
+    max_distance: (try @shortlist).units,
+    min_platinum: @min_pt else 0,
+    max_platinum: @max_pt else 100,
+    vote_by_name: @vote_by_name,
+  }
 }
 
 type Partners = List<Partner> where it.size > 0

@@ -137,7 +137,7 @@ def check_shortlist(seed):
     rng = random.Random(seed)
     metals, limit = ["V", "Al", "Ni"], rng.randrange(60)
     low, high = rng.choice(["0", "16.7", "33.3"]), rng.choice(["66.7", "83.3", "100"])
-    ranked = []
+    listed = []
     for metal in metals:
         methods = [random_rows(rng, method) for method in ("PBE", "SCAN", "PBE")]
         listings["a", metal], listings["b", metal] = methods[0] + methods[1], methods[2]
@@ -145,18 +145,30 @@ def check_shortlist(seed):
         by_method = dict(zip(["A/PBE", "A/SCAN", "B/PBE"], map(findings, points)))
         for x, (_, distance) in findings(sum(points, [])).items():
             own = {label: found[x][1] for label, found in by_method.items() if x in found}
-            support = sum(d <= limit for d in own.values())
-            if support and Fraction(low) <= round(100 * (1 - x), 1) <= Fraction(high):
-                standing = (len(own) - support, -support, max(own.values()), 1 - x, metal)
-                ranked.append((standing, name(x, metal), distance, own))
+            is_near = min(own.values()) <= limit
+            if is_near and Fraction(low) <= round(100 * (1 - x), 1) <= Fraction(high):
+                listed.append((metal, x, distance, own))
+
+    args = ["--shortlist", str(limit), "--min-pt", low, "--max-pt", high, "--csv", *metals]
+    check_ranking(seed, args, listed, limit, voter=lambda label: label)
+    check_ranking(seed, ["--vote-by-name", *args], listed, limit, voter=lambda label: label[2:])
+
+
+def check_ranking(seed, args, listed, limit, voter):
+    """`voter` says whose vote a method, such as "A/PBE", has a say in."""
+    ranked = []
+    for metal, x, distance, own in listed:
+        against = {voter(label) for label in own if own[label] > limit}
+        support = {voter(label) for label in own} - against
+        standing = (len(against), -len(support), max(own.values()), 1 - x, metal)
+        ranked.append((standing, name(x, metal), distance, own))
 
     expected = [
         (str(rank), alloy, label, distance, own_distance)
         for rank, (_, alloy, distance, own) in enumerate(sorted(ranked), 1)
         for label, own_distance in own.items()
     ]
-    options = ["--shortlist", str(limit), "--min-pt", low, "--max-pt", high, "--csv"]
-    rows = csv.DictReader(output_of(*options, *metals).splitlines())
+    rows = csv.DictReader(output_of(*args).splitlines())
     for row, (rank, alloy, label, distance, own_distance) in zip(rows, expected, strict=True):
         assert (row["rank"], row["alloy"], row["entry"].split()[0]) == (rank, alloy, label), seed
         assert row["verdict"] == ("unstable" if distance else "stable"), (seed, row)
@@ -178,6 +190,18 @@ def check_large_shortlist(atoms):
     assert [line.split()[1] for line in lines[3:-1]] == expected
 
 
+def check_many_names(count):
+    """Both databases have every name. B is against PtAl by each odd one, and A is never against."""
+    for database in "ab":
+        listings[database, "Al"] = [
+            (f"m{i}", pt, al, 100 if pt and al and database == "b" and i % 2 else 0)
+            for i in range(count)
+            for pt, al in [(1, 0), (0, 1), (1, 1)]
+        ]
+    row = output_of("--shortlist", "0", "--vote-by-name", "Al").splitlines()[3]
+    assert row.split()[:6] == ["1", "PtAl", "50.0", str(count // 2), "of", str(count)]
+
+
 def check_large_listings(atoms):
     """A's alloys lie on a parabola, so all are stable. B's are all above its pure metals."""
     pure = [("PBE", 1, 0, 0), ("PBE", 0, 1, 0)]
@@ -195,3 +219,4 @@ for seed in range(30):
     check_shortlist(seed)
 check_large_listings(100_000)
 check_large_shortlist(3_500)
+check_many_names(5_000)

@@ -32,6 +32,11 @@ fn Criteria.support(self, by_method: [Verdict]) -> Support {
       and result.votes_for == by_method.count(own => own.distance() <= @max_distance)
   }
 
+  spec by_name = @votes_by_name(by_method)
+  claim if @vote_by_name {
+    result.votes == by_name.size and result.votes_for == by_name.values().count(is_for => is_for)
+  }
+
   if not @vote_by_name {
     return Support { votes_for: by_method.count(own => @is_met_by(own)), votes: by_method.size }
   }
@@ -42,6 +47,23 @@ fn Criteria.support(self, by_method: [Verdict]) -> Support {
 
 // Returns whether each name is for the composition, which takes all of its methods.
 fn Criteria.votes_by_name(self, by_method: [Verdict]) -> Map<Text, Bool> {
+  // The names that vote are those of the methods that measured it, and a Map has each just once.
+  claim every name: Text {
+    result.has(name) == any own in by_method { own.lowest.method.name == name }
+  }
+
+  // A vote is never for an alloy that a method of that name is against, and is only against if one
+  // is.
+  claim every name, is_for in result {
+    is_for == not any own in by_method {
+      own.lowest.method.name == name and own.distance() > @max_distance
+    }
+  }
+
+  claim if by_method.all_distinct(own => own.lowest.method.name) {
+    result.values() == by_method.map(own => own.distance() <= @max_distance)
+  }
+
   var votes = Map<Text, Bool>()
   for own in by_method {
     edit is_for = votes.get_or_insert(own.lowest.method.name, true)
@@ -49,6 +71,21 @@ fn Criteria.votes_by_name(self, by_method: [Verdict]) -> Map<Text, Bool> {
   }
 
   votes
+}
+
+// If no name is in both databases, voting by name changes no alloy's support.
+pub proof fn unshared_names_change_nothing(criteria: Criteria, by_method: [Verdict]) {
+  // `disagreement.compare` gives each method one verdict.
+  require by_method.all_distinct(own => own.lowest.method)
+  require every one in by_method {
+    every other in by_method {
+      one.lowest.method.database == other.lowest.method.database
+        or one.lowest.method.name != other.lowest.method.name
+    }
+  }
+
+  claim Criteria { ..criteria, vote_by_name: true }.support(by_method)
+    == Criteria { ..criteria, vote_by_name: false }.support(by_method)
 }
 
 pub data Candidate {

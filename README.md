@@ -58,7 +58,7 @@ If anything for a pair couldn't be read, all its verdicts say "(provisional)", a
     Incomplete:
     Pt-Al: stable at Pt3Al, PtAl; 1 entry not measured
 
-Each method that measured an alloy judges it by its own line. It's for the alloy if that distance, under `Each method`, is at most MEV meV per atom, and otherwise against. An alloy is listed if any method is for it, and `Support` counts those. `Above line`, `Verdict` and `Differs in` are those of the pair's report, so an alloy can have full support and still be far above the line beneath all methods.
+Each method that measured an alloy judges it by its own line. It's for the alloy if that distance, under `Each method`, is at most MEV meV per atom, and otherwise against. An alloy is listed if any method is for it, and `Support` counts those, unless they vote by name (see below). `Above line`, `Verdict` and `Differs in` are those of the pair's report, so an alloy can have full support and still be far above the line beneath all methods.
 
 Fewest methods against comes first, then most methods for, then the smallest worst distance by a method's own line, then the smallest exact share of platinum, then the metal's symbol. Distances are compared before they're rounded for print.
 
@@ -94,9 +94,12 @@ The numbers are those of the rules in NOTES.md. Beside each proof is where it st
 | 10 | An alloy within the limits is picked exactly when some method's own distance is at most MEV, and no other is. That's so exactly when the method's lowest entry for it can't release more than MEV by separating into any two of that method's alloys or pure metals. % Pt is the share to the nearest tenth. | Reading the options, the order of the list, and that it's printed. |
 | 11 | Whatever the limits, a listed alloy carries the findings that its pair's report is written from, with each method that measured it once. Its verdict is written with the mark exactly when its pair is provisional. | The other columns of the table and the CSV, that each method is written out, in order, and that the rows are put together and printed. |
 | 12 | Every pair that's read goes into the shortlist. Its text starts with a heading that counts all unmeasured entries, and has the mark if any pair is provisional. It ends with `Incomplete:` and the heading of each such pair, if there are any, and the CSV is given a row for each of those lines. | The words and order of the lines there that say what couldn't be read, the order of the pairs, the CSV's quoting, and that either is printed. |
+| 13 | With the option, a listed alloy's support counts one vote for each name among the methods that measured it, and no others. Without it, each method has one. | Reading the option, the order that the votes give, and writing them under `Support`. |
+| 14 | A name's vote is against an alloy exactly when a method of that name puts it more than MEV above its own line. | The same as for 13. |
+| 15 | An alloy has the same support with and without the option, if no name of a method that measured it is in both databases. Rule 10 holds either way, so the same alloys are listed. | That the order and the printed output are then the same. |
 
 The proofs are about runs that finish, and don't rule out a crash. That the hull's points are in order is checked on every call, and arithmetic that overflowed would stop the program.
 
 They're also about the entries that came, with energies and pure metals rounded to a billionth of an eV. That rounding can break an exact tie between methods.
 
-The tests use fake databases that fail in many ways, ask for waits or change between pages, and compare verdicts, disagreements and shortlists with slow searches on generated entries. test/databases.py compares the built program with exact fractions and runs it on 200,000 entries, both for one metal and for a shortlist of 28. It hasn't been run against a real database.
+The tests use fake databases that fail in many ways, ask for waits or change between pages, and compare verdicts, disagreements and shortlists with slow searches on generated entries. test/databases.py compares the built program with exact fractions and runs it on 200,000 entries, both for one metal and for a shortlist of 28, and on 5,000 names that share votes. It hasn't been run against a real database.

@@ -76,30 +76,36 @@ These options need `--shortlist`:
 
 ## What's proved, and what's tested
 
-The numbers are those of the rules in NOTES.md. Beside each proof is where it stops.
+The numbers are those of the rules in NOTES.md. A *gap* is anything that may be missing from a database's listing, and a method's *own line* is drawn from its entries alone.
 
-| Rule | Proved | Only tested |
+Three jobs are only tested, whichever rule they serve:
+
+- **Reading the input:** the options, which pages to ask for, the three tries, which answers and entries are unreadable, and what an entry's formula, method and energy are.
+- **Passing it on:** that every metal that's named is read and then reaches its report or the shortlist, with the listings that came for it, and that A's methods are kept apart from B's.
+- **Writing the output:** its names, numbers and order, the CSV's quoting, and that headings and tables are put together and printed. The table says where wording is proved.
+
+| Rule | Proved | Also only tested |
 |-|-|-|
-| 1 | Each alloy's entry in either listing is measured against the lowest pure metals of its own method, and is set aside only if one of those is missing. | Reading an entry's method and energy from JSON, and telling which entries are pure metals. |
-| 2 | Two formulas reduce to one composition exactly when their ratios are the same. Each measured composition has exactly one verdict, which comes from its lowest entry. | Reading a formula from text, counting its atoms, and which entry wins a tie. |
-| 3 | An alloy is called stable exactly when no mixture of the measured alloys and the pure metals has the same atoms and less energy, however many it mixes. | That the pure metals are plotted at zero. |
-| 4 | Any other alloy separates into two stable alloys or pure metals, one on each side of it. Its distance is its height above the line between them, rounded up to a billionth of an eV, and no measured alloy is below that line. | That they're the nearest two, if more are in line. |
-| 4 | The products' shares add up to 100%, and give back the alloy's own proportion as nearly as tenths of a percent can. | Writing the names, energies and shares in the report, and the heading's list of stable alloys. |
-| 5 | A reading of a listing has a gap if a page fails or isn't reached, an entry is unreadable, or the entries don't add up to the total. If it has none, it holds every entry that came, apart from those with a third element. | Asking for the right pages, which responses and entries count as unreadable, the three tries, and the other causes of a gap. That a sound listing has none, and gains no entry that didn't come. |
-| 5 | A pair is provisional exactly when either listing has a gap. Its heading and every verdict in both tables then have the mark. A run that reports exits with 1 if any pair is provisional, and otherwise with 0. | Exit code 2, and that each metal that's named gets one report. |
-| 6 | A composition is reported as a disagreement exactly when a method that measured it would give another verdict by itself, or has its best energy more than the tolerance above the lowest. Every method that measured it then has a row with its own verdict. | Those rows' other columns, and that the heading and the tables are put together and printed. |
-| 7 | A listing's entries are those of one reading. It has a gap if either reading does, or if they compare as different, and one of several pages has a gap unless it was read twice. | The comparison itself, that the entries are the first reading's, and that two readings catch any one change. |
-| 8 | If any entries weren't measured, the heading ends with how many, before any provisional mark. | That the list under the tables has a row for each, and that the heading is printed. |
-| 9 | Nothing. | That no request comes during a wait, that a short one costs no page, and that a database is used again after a long one. |
-| 10 | An alloy within the limits is picked exactly when some method's own distance is at most MEV, and no other is. That's so exactly when the method's lowest entry for it can't release more than MEV by separating into any two of that method's alloys or pure metals. % Pt is the share to the nearest tenth. | Reading the options, the order of the list, and that it's printed. |
-| 11 | Whatever the limits, a listed alloy carries the findings that its pair's report is written from, with each method that measured it once. Its verdict is written with the mark exactly when its pair is provisional. | The other columns of the table and the CSV, that each method is written out, in order, and that the rows are put together and printed. |
-| 12 | Every pair that's read goes into the shortlist. Its text starts with a heading that counts all unmeasured entries, and has the mark if any pair is provisional. It ends with `Incomplete:` and the heading of each such pair, if there are any, and the CSV is given a row for each of those lines. | The words and order of the lines there that say what couldn't be read, the order of the pairs, the CSV's quoting, and that either is printed. |
-| 13 | With the option, a listed alloy's support counts one vote for each name among the methods that measured it, and no others. Without it, each method has one. | Reading the option, the order that the votes give, and writing them under `Support`. |
-| 14 | A name's vote is against an alloy exactly when a method of that name puts it more than MEV above its own line. | The same as for 13. |
-| 15 | An alloy has the same support with and without the option, if no name of a method that measured it is in both databases. Rule 10 holds either way, so the same alloys are listed. | That the order and the printed output are then the same. |
+| 1 | An alloy is measured against the lowest pure metals of its own method. It's set aside only if one of those is missing. | Telling which entries are pure metals. |
+| 2 | Two formulas count as one composition exactly when their ratios are the same. Each measured composition has one verdict, from its lowest entry. | Counting a formula's atoms, and which entry wins a tie. |
+| 3 | An alloy is called stable exactly when no mixture of the measured alloys and the pure metals has the same atoms and less energy. | That the pure metals are plotted at zero. |
+| 4 | Any other alloy separates into two stable alloys or pure metals, one on each side of it. Its distance is its height above the line between them, and no measured alloy is below that line. | That they're the nearest two, if more are in line. |
+| 4 | The two products' shares add up to 100%, and give back the alloy's proportion as nearly as tenths of a percent can. | |
+| 5 | A listing has a gap if a page fails or isn't reached, an entry is unreadable, or the count of entries isn't the database's total. If it has none, no entry of the two metals that came was dropped. | Counting the entries, and the other causes of a gap. That a sound listing has no gap, and that no entry is made up. |
+| 5 | A pair is provisional exactly when either listing has a gap. Its heading and all its verdicts then say so. A run that reports exits with 1 if any pair is provisional, and otherwise with 0. | Exit code 2. |
+| 6 | Methods are said to disagree exactly when one's own line gives another verdict, or their best formation energies are more than the tolerance apart. Each method that measured the alloy then has a row with its own verdict. | |
+| 7 | A listing with no gap was read twice if it has several pages, and both readings had no gap and were found to match. The entries that are used all come from one reading. | Comparing the readings, using the first, and that two readings catch any one change. |
+| 8 | If any entries weren't measured, the heading says how many. | That each is listed under the tables. |
+| 9 | Nothing about waits is proved. | That no request comes during a wait, that a short one costs no page, and that a database is used again after a long one. |
+| 10 | The shortlist has just the alloys that are within the platinum limits, and at most MEV above some method's own line. The limits go by % Pt to the nearest tenth. | The ranking. |
+| 11 | Whatever the limits, a listed alloy keeps the findings of its pair's report, with each method that measured it once. Its verdict says "(provisional)" exactly when its pair is. | That each method is written out. |
+| 12 | The shortlist's heading counts the unmeasured entries of the pairs that reach it, and says "(provisional)" if any of them is. Each of them that's incomplete is named at the end, in both the text and the CSV. | The lines there that say what couldn't be read. |
+| 13 | With `--vote-by-name`, each name that measured an alloy has one vote on it, and no other name has any. Without it, each of those methods has one. | The ranking that the votes give. |
+| 14 | A name's vote is against an alloy exactly when a method of that name puts it more than MEV above its own line. | |
+| 15 | If no name is in both databases, `--vote-by-name` lists the same alloys, with the same support. | That the ranking and the output are then the same. |
 
 The proofs are about runs that finish, and don't rule out a crash. That the hull's points are in order is checked on every call, and arithmetic that overflowed would stop the program.
 
-They're also about the entries that came, with energies and pure metals rounded to a billionth of an eV. That rounding can break an exact tie between methods.
+They're also about the entries that came, with energies, pure metals and distances rounded to a billionth of an eV. That rounding can break an exact tie between methods.
 
 The tests use fake databases that fail in many ways, ask for waits or change between pages, and compare verdicts, disagreements and shortlists with slow searches on generated entries. test/databases.py compares the built program with exact fractions and runs it on 200,000 entries, both for one metal and for a shortlist of 28, and on 5,000 names that share votes. It hasn't been run against a real database.

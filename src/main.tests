@@ -839,3 +839,81 @@ test "the help describes voting by name" {
     })
   })
 }
+
+// Database A is behind a cache, and B is empty. A lists `earlier` until it has answered
+// `answers_before_change` requests, and then `later`.
+data Origin {
+  earlier: List<Record> = [],
+  later: List<Record> = [],
+  answers_before_change: Int = 0,
+  page_size: Int = 3,
+}
+
+shared type Cached { origin: Origin = Origin {}, answers: Int = 0, stored: Map<Int, Text> = Map() }
+
+fn Cached.begin(edit self, take origin: Origin) { @origin = origin }
+
+// Has the cache hold a page of a listing that's out of date.
+fn Cached.hold(edit self, number: Int, outdated: [Record]) {
+  @stored[number] = page_holding(outdated, number, @origin.page_size)
+}
+
+fn has_directive(request: PeerRequest, header: Str, directive: Str) -> Bool {
+  (request.header(header) else "").split(',').any(given => given.trim() == directive)
+}
+
+Cached is Peers {
+  fn respond(edit self, request: PeerRequest) -> FakeResponse {
+    if request.peer == "b" { return FakeResponse { body: page_json([], 1, 1) } }
+
+    number = request.query.get("page")?.to_int() else panic("no page was named")
+    if @stored.get(number) is some(body)
+        and not has_directive(request, "cache-control", "no-cache") {
+      return FakeResponse { body, headers: [("cache-control", "max-age=60"), ("age", "1")] }
+    }
+
+    listed = if @answers < @origin.answers_before_change { @origin.earlier } else { @origin.later }
+    body = page_holding(listed, number, @origin.page_size)
+    @answers += 1
+    @stored[number] = body
+    FakeResponse { body, headers: [("cache-control", "max-age=60")] }
+  }
+}
+
+// Only PtAl is stable, before and after e3 is withdrawn and e7 is added.
+fn swapping_e3(answers_before_change: Int) -> Origin {
+  earlier = records_of([
+    ("PBE", "Pt", -6.0),
+    ("PBE", "Al", -4.0),
+    ("PBE", "PtAl3", -18.4),
+    ("PBE", "PtAl", -12.0),
+    ("PBE", "Pt3Al", -23.0),
+    ("PBE", "Pt2Al", -17.0),
+  ])
+  added = Record { id: "e7", formula: "PtAl2", energy: -14.3 }
+  Origin {
+    earlier,
+    later: earlier.filter(entry => entry.id != "e3") + [added],
+    answers_before_change,
+  }
+}
+
+test "a change between pages is noticed behind a cache" with Peers = Cached {} {
+  with_databases(() => {
+    Peers.begin(swapping_e3(1))
+    run = run_command("Al")
+    expect run.exit_code == 1 and is_all_provisional(run.stdout)
+    expect gaps_of(run.stdout) == ["database A, the listing changed between two readings"]
+  })
+}
+
+test "a page that a cache kept from before the run isn't used" with Peers = Cached {} {
+  origin = swapping_e3(0)
+  with_databases(() => {
+    Peers.begin(origin)
+    Peers.hold(1, origin.earlier)
+    run = run_command("Al")
+    expect heading_of(run.stdout) == "Pt-Al: stable at PtAl" and run.exit_code == 0
+    expect not run.stdout.contains("PtAl3")
+  })
+}

@@ -849,17 +849,44 @@ data Origin {
   page_size: Int = 3,
 }
 
-shared type Cached { origin: Origin = Origin {}, answers: Int = 0, stored: Map<Int, Text> = Map() }
+// The ways that HTTP lets a cache treat a request for a fresh page.
+type Cache =
+  | absent
+  | refetching
+  | revalidating  // It asks if the page was modified, which misses a change in the same second.
+  | http_1_0      // It only knows `Pragma`.
 
-fn Cached.begin(edit self, take origin: Origin) { @origin = origin }
+data StoredPage { body: Text, is_from_this_second: Bool }
+
+shared type Cached {
+  origin: Origin = Origin {},
+  cache: Cache = :refetching,
+  answers: Int = 0,
+  stored: Map<Int, StoredPage> = Map(),
+}
+
+fn Cached.begin(edit self, take origin: Origin, cache: Cache = :refetching) {
+  self = Cached { origin, cache }
+}
 
 // Has the cache hold a page of a listing that's out of date.
 fn Cached.hold(edit self, number: Int, outdated: [Record]) {
-  @stored[number] = page_holding(outdated, number, @origin.page_size)
+  body = page_holding(outdated, number, @origin.page_size)
+  @stored[number] = StoredPage { body, is_from_this_second: false }
 }
 
 fn has_directive(request: PeerRequest, header: Str, directive: Str) -> Bool {
   (request.header(header) else "").split(',').any(given => given.trim() == directive)
+}
+
+fn Cache.reuses(self, page: StoredPage, request: PeerRequest) -> Bool {
+  wants_fresh = has_directive(request, "cache-control", "no-cache")
+  match self {
+    :absent => false
+    :refetching => not wants_fresh
+    :revalidating => not wants_fresh or page.is_from_this_second
+    :http_1_0 => not has_directive(request, "pragma", "no-cache")
+  }
 }
 
 Cached is Peers {
@@ -867,15 +894,20 @@ Cached is Peers {
     if request.peer == "b" { return FakeResponse { body: page_json([], 1, 1) } }
 
     number = request.query.get("page")?.to_int() else panic("no page was named")
-    if @stored.get(number) is some(body)
-        and not has_directive(request, "cache-control", "no-cache") {
-      return FakeResponse { body, headers: [("cache-control", "max-age=60"), ("age", "1")] }
+    if @stored.get(number) is some(page) and @cache.reuses(page, request) {
+      return FakeResponse {
+        body: page.body,
+        headers: [("cache-control", "max-age=60"), ("age", "1")],
+      }
     }
 
     listed = if @answers < @origin.answers_before_change { @origin.earlier } else { @origin.later }
     body = page_holding(listed, number, @origin.page_size)
     @answers += 1
-    @stored[number] = body
+    if @cache is :http_1_0 or not has_directive(request, "cache-control", "no-store") {
+      @stored[number] = StoredPage { body, is_from_this_second: true }
+    }
+
     FakeResponse { body, headers: [("cache-control", "max-age=60")] }
   }
 }
@@ -915,5 +947,40 @@ test "a page that a cache kept from before the run isn't used" with Peers = Cach
     run = run_command("Al")
     expect heading_of(run.stdout) == "Pt-Al: stable at PtAl" and run.exit_code == 0
     expect not run.stdout.contains("PtAl3")
+  })
+}
+
+type UpToSix = Int where 1 <= it <= 6
+type FewAlloys = List<(UpToSix, i8)> where it.size <= 4
+
+// Each alloy is given by its atoms of platinum and its energy.
+fn with_pure_metals(alloys: FewAlloys) -> List<Record> {
+  rows: List<Row> = alloys.map(((atoms, energy)) => ("PBE", "Pt{atoms}Al", F64(energy)))
+  records_of([("PBE", "Pt", -6.0), ("PBE", "Al", -4.0)] + rows)
+}
+
+test "behind any cache that obeys HTTP, a run ends as it would without one" (
+  cache: Cache,
+  outdated: FewAlloys,
+  earlier: FewAlloys,
+  later: FewAlloys,
+  held_pages: List<UpToSix>,
+  answers_before_change: UpToSix,
+  page_size: UpToSix,
+) with Peers = Cached {} {
+  origin = Origin {
+    earlier: with_pure_metals(earlier),
+    later: with_pure_metals(later),
+    answers_before_change,
+    page_size,
+  }
+
+  with_databases(() => {
+    Peers.begin(origin, :absent)
+    direct = run_command("Al")
+
+    Peers.begin(origin, cache)
+    for number in held_pages { Peers.hold(number, with_pure_metals(outdated)) }
+    expect run_command("Al") == direct
   })
 }

@@ -10,7 +10,7 @@ None.
 4. Any other alloy separates into two stable compositions, one on each side of it, and its distance is measured to the line between them.
 5. If any page for a pair of metals couldn't be read, every verdict for that pair is marked provisional.
 6. A disagreement between methods is never hidden by combining them.
-7. If a listing changes once while it's read, its pair is either provisional, or gets the verdicts of the whole listing as it was before or after.
+7. If a listing changes once while it's read, even behind a cache that obeys HTTP, its pair is either provisional, or gets the verdicts of the whole listing as it was before or after.
 8. No heading hides that an entry went unmeasured.
 9. No database is asked for anything during the seconds that it asked us to wait.
 10. An alloy within the platinum limits is on the shortlist exactly when some method, by itself, puts it within MEV of its line.

@@ -39,6 +39,8 @@ An alloy whose method lacks a pure metal is listed as not measured, and the head
 
 A listing of more than one page is read twice, unless the first reading has a gap. The verdicts come from the first reading alone, and are provisional if the second has a gap or holds other entries. That catches any one change while it's read. Two readings can still miss an entry if the listing changes more than once and both go wrong alike, as when an entry is swapped for another, swapped back before the second reading and then swapped again. Nor can they show an entry that's left out of both the pages and the total each time, or a change after the last page.
 
+Every request asks for a fresh page, by `Cache-Control: no-cache, no-store` and `Pragma: no-cache`, so a cache that obeys HTTP makes no difference. A cache that gives a stored page anyway isn't noticed, even if it sends an `Age`. Behind one, the verdicts can be out of date or come from a mix of old and new pages, with no mark. The same goes for a database that tells its cache that a changed page is unchanged.
+
 A page gets three tries. If an answer that's worth retrying asks for a wait, by `Retry-After`, that database is sent nothing until the wait is over. A wait of up to 96 s is waited out. During a longer one the run goes on without that database, lists what it skipped as unread, and uses it again for pairs begun after the wait ends. A wait isn't remembered from one run to the next, and isn't seen if its answer has a gzip body that can't be unpacked, since the HTTP client then drops the headers.
 
 If anything for a pair couldn't be read, all its verdicts say "(provisional)", and the report lists what's missing. The exit code is 0 if everything was read, 1 if any pair is provisional, and 2 for a wrong command line or address.
@@ -94,7 +96,7 @@ Three jobs are only tested, whichever rule they serve:
 | 5 | A listing has a gap if a page fails or isn't reached, an entry is unreadable, or the count of entries isn't the database's total. If it has none, no entry of the two metals that came was dropped. | Counting the entries, and the other causes of a gap. That a sound listing has no gap, and that no entry is made up. |
 | 5 | A pair is provisional exactly when either listing has a gap. Its heading and all its verdicts then say so. A run that reports exits with 1 if any pair is provisional, and otherwise with 0. | Exit code 2. |
 | 6 | Methods are said to disagree exactly when one's own line gives another verdict, or their best formation energies are more than the tolerance apart. Each method that measured the alloy then has a row with its own verdict. | |
-| 7 | A listing with no gap was read twice if it has several pages, and both readings had no gap and were found to match. The entries that are used all come from one reading. | Comparing the readings, using the first, and that two readings catch any one change. |
+| 7 | A listing with no gap was read twice if it has several pages, and both readings had no gap and were found to match. The entries that are used all come from one reading. | Comparing the readings, using the first, that two readings catch any one change, and that a cache makes no difference. |
 | 8 | If any entries weren't measured, the heading says how many. | That each is listed under the tables. |
 | 9 | Nothing about waits is proved. | That no request comes during a wait, that a short one costs no page, and that a database is used again after a long one. |
 | 10 | The shortlist has just the alloys that are within the platinum limits, and at most MEV above some method's own line. The limits go by % Pt to the nearest tenth. | The ranking. |
@@ -108,4 +110,4 @@ The proofs are about runs that finish, and don't rule out a crash. That the hull
 
 They're also about the entries that came, with energies, pure metals and distances rounded to a billionth of an eV. That rounding can break an exact tie between methods.
 
-The tests use fake databases that fail in many ways, ask for waits or change between pages, and compare verdicts, disagreements and shortlists with slow searches on generated entries. test/databases.py compares the built program with exact fractions and runs it on 200,000 entries, both for one metal and for a shortlist of 28, and on 5,000 names that share votes. It hasn't been run against a real database.
+The tests use fake databases that fail in many ways, ask for waits, change between pages or are behind a cache, and compare verdicts, disagreements and shortlists with slow searches on generated entries. test/databases.py compares the built program with exact fractions and runs it on 200,000 entries, both for one metal and for a shortlist of 28, and on 5,000 names that share votes. It hasn't been run against a real database.

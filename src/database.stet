@@ -9,6 +9,14 @@ const max_bad_pages_in_a_row = 3
 
 const retried_statuses: List<u16> = [429, 500, 502, 503, 504]
 
+// These have a cache pass each request on. Without `no-store`, it could keep the first reading and
+// only ask whether that was modified, which misses a change in the same second. `Pragma` is for a
+// cache that only knows HTTP/1.0.
+const fresh_page_headers: List<(Text, Text)> = [
+  ("cache-control", "no-cache, no-store"),
+  ("pragma", "no-cache"),
+]
+
 pub type Client { pub readonly database: Database, api: web.Client }
 
 pub fn Client.new(database: Database, url: Url) -> Client {
@@ -21,7 +29,8 @@ pub fn Client.new(database: Database, url: Url) -> Client {
     budget: false,  // A budget would take tries from a page because earlier ones had needed theirs.
   }
 
-  Client { database, api: web.Client { site: web.site(url), timeout: 30s, retry } }
+  api = web.Client { site: web.site(url), headers: fresh_page_headers, timeout: 30s, retry }
+  Client { database, api }
 }
 
 // Reads as much as it can of what the database has for platinum and `partner`.

@@ -984,3 +984,45 @@ test "behind any cache that obeys HTTP, a run ends as it would without one" (
     expect run_command("Al") == direct
   })
 }
+
+test "an entry with a third element is unreadable, whatever its energy" with Peers = Scripted {} {
+  expected = """
+    Pt-Ni: stable at Pt3Ni (provisional)
+
+    Alloy  % Pt  Formation  Above line  Verdict               Separates into  Lowest entry
+    Pt3Ni  75.0      -50.0         0.0  stable (provisional)                  A/PBE e3
+    Energies are in meV per atom, and percentages are of atoms.
+
+    Couldn't be read:
+    database A, page 1, entry 4: the formula has another element, N
+
+    """
+  rows: List<Row> = [
+    ("PBE", "Pt", -6.0),
+    ("PBE", "Ni", -5.0),
+    ("PBE", "Pt3Ni", -23.2),
+    ("PBE", "PtNI", -12.0),
+  ]
+  body = page_json(rows, 1, 4).replace("-12", each("-12", "1e12", "1e999", "null", `"NaN"`))
+  with_databases(() => {
+    Peers.script("a", [FakeResponse { body }])
+    expect run_command("Ni") == CommandResult { exit_code: 1, stdout: expected }
+  })
+}
+
+test "a shortlist doesn't look complete after a page for another metal" with Peers = Stocked {} {
+  with_databases(() => {
+    Peers.stock("a Pt,Ni", one_alloy("Al"))
+    Peers.stock("b Pt,Ni", one_alloy("Ni"))
+    run = run_command("--shortlist 25 Ni")
+    expect heading_of(run.stdout) == "Shortlist: 1 alloy (provisional)" and run.exit_code == 1
+    expect supports(run.stdout) == ["PtNi 1 of 1"]
+    expect run.stdout.ends_with("""
+      Incomplete:
+      Pt-Ni: stable at PtNi (provisional)
+      database A, page 1, entry 2: the formula has another element, Al
+      database A, page 1, entry 3: the formula has another element, Al
+
+      """)
+  })
+}

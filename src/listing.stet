@@ -65,13 +65,13 @@ pub fn Listing.add_page(edit self, number: Int, page: Page) {
   }
 }
 
-// Whether `raw` is readable, and is either among the entries or has a third element.
+// Whether `raw` is readable, and is among the entries.
 pub spec fn Listing.accounts_for(self, raw: json.RawJson) -> Bool {
   raw.decode<Record>() returns record and record.is_kept(@entries, @database, @partner)
 }
 
 spec fn Record.is_kept(self, entries: [Entry], database: Database, partner: Str) -> Bool {
-  @entry(database, partner) returns found and if found is some(entry) { entries.has(entry) }
+  @entry(database, partner) returns found and found is some(entry) and entries.has(entry)
 }
 
 fn Listing.add_entry(edit self, raw: json.RawJson, page_number: Int, entry_number: Int) {

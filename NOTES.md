@@ -19,6 +19,7 @@ None.
 13. With `--vote-by-name`, no name has more than one vote on an alloy.
 14. A name's vote is never for an alloy that a method of that name is against.
 15. If no name is in both databases, `--vote-by-name` changes nothing.
+16. A pair is provisional if any entry that came for it has a third element.
 
 ## Other rules
 - A method is a database and a name together, so "PBE" in A and "PBE" in B are two methods. With `--vote-by-name` they share a vote, but each still has its own pure metals and its own line.
@@ -29,11 +30,12 @@ None.
 - If several stable compositions are in line, an alloy separates into the nearest on each side.
 - Methods that differ in both verdict and energy are listed as differing in "verdict", with each one's energy beside it.
 - Method names are compared exactly as they're written.
-- A formula is element symbols with whole-number counts, in any order, with or without spaces between terms. An entry with a third element is ignored, unless it's unreadable.
-- An entry is unreadable if a field is missing, null, blank or of the wrong type (such as a number for `id`), its formula has fractions, brackets or a count over a million, or its energy is beyond a billion eV. The pair is then provisional, and the rest of the page is used.
+- A formula is element symbols with whole-number counts, in any order, with or without spaces between terms.
+- An entry is unreadable if a field is missing, null, blank or of the wrong type (such as a number for `id`), its formula has a third element, fractions, brackets or a count over a million, or its energy is beyond a billion eV. The pair is then provisional, and the rest of the page is used.
+- The line for an entry with a third element names the first one, whatever its other fields hold. If the formula has another fault too, the line gives that instead.
 - A pair is also provisional if a page brings nothing new, the listing's size changes while it's read, or its entries don't add up to its total.
 - So is a pair for which an id and method come again on a later page, with another formula or energy. Both versions are used. On one page, they're just two entries.
-- Two readings are compared by each entry's id, method, formula as it's written, and energy before it's rounded. Entries with a third element count. Order, page breaks and other fields don't. They aren't compared if the second has a gap.
+- Two readings are compared by each entry's id, method, formula as it's written, and energy before it's rounded. Order, page breaks and other fields don't. They aren't compared if the second has a gap.
 - A page gets 16 MiB, and three tries of 30 s if it times out, the connection fails or the status is 429, 500, 502, 503 or 504, however many retries came before it. It gets fewer if the database asks for a wait of over 96 s, or cuts off a page whose length it didn't give. A 404 or a redirect is an unreadable page, and not an empty listing.
 - A wait counts if it comes with one of those statuses, or with a 507, which is then tried again too. The limit is for each wait, and not for their sum.
 - A wait that's given as a date counts. It's turned into seconds by our own clock, so a database whose clock is ahead gets a longer wait than it meant.

@@ -74,7 +74,7 @@ These options need `--shortlist`:
 
 ## What a database has to serve
 
-`GET ADDRESS/entries?elements=Pt,Al&page=1` returns a page of the calculations that have only those metals, including the pure ones, as in demo/a/entries. Pages count from 1. `pages` and `total` are the numbers of pages and entries in the whole listing. `energy` is in eV, for all the atoms of the formula as it's written. `id` is text, and with `method` it names one calculation. Other fields are ignored.
+`GET ADDRESS/entries?elements=Pt,Al&page=1` returns a page of the calculations that have only those metals, including the pure ones, as in demo/a/entries. Pages count from 1. `pages` and `total` are the numbers of pages and entries in the whole listing. `energy` is in eV, for all the atoms of the formula as it's written. `id` is text, and with `method` it names one calculation. Other fields are ignored. An entry with any other element means that something is wrong, so it's listed as unreadable, and its pair is provisional.
 
 ## What's proved, and what's tested
 
@@ -93,7 +93,7 @@ Three jobs are only tested, whichever rule they serve:
 | 3 | An alloy is called stable exactly when no mixture of the measured alloys and the pure metals has the same atoms and less energy. | That the pure metals are plotted at zero. |
 | 4 | Any other alloy separates into two stable alloys or pure metals, one on each side of it. Its distance is its height above the line between them, and no measured alloy is below that line. | That they're the nearest two, if more are in line. |
 | 4 | The two products' shares add up to 100%, and give back the alloy's proportion as nearly as tenths of a percent can. | |
-| 5 | A listing has a gap if a page fails or isn't reached, an entry is unreadable, or the count of entries isn't the database's total. If it has none, no entry of the two metals that came was dropped. | Counting the entries, and the other causes of a gap. That a sound listing has no gap, and that no entry is made up. |
+| 5 | A listing has a gap if a page fails or isn't reached, an entry is unreadable, or the count of entries isn't the database's total. If it has none, no entry that came was dropped. | Counting the entries, and the other causes of a gap. That a sound listing has no gap, and that no entry is made up. |
 | 5 | A pair is provisional exactly when either listing has a gap. Its heading and all its verdicts then say so. A run that reports exits with 1 if any pair is provisional, and otherwise with 0. | Exit code 2. |
 | 6 | Methods are said to disagree exactly when one's own line gives another verdict, or their best formation energies are more than the tolerance apart. Each method that measured the alloy then has a row with its own verdict. | |
 | 7 | A listing with no gap was read twice if it has several pages, and both readings had no gap and were found to match. The entries that are used all come from one reading. | Comparing the readings, using the first, that two readings catch any one change, and that a cache makes no difference. |
@@ -105,6 +105,7 @@ Three jobs are only tested, whichever rule they serve:
 | 13 | With `--vote-by-name`, each name that measured an alloy has one vote on it, and no other name has any. Without it, each of those methods has one. | The ranking that the votes give. |
 | 14 | A name's vote is against an alloy exactly when a method of that name puts it more than MEV above its own line. | |
 | 15 | If no name is in both databases, `--vote-by-name` lists the same alloys, with the same support. | That the ranking and the output are then the same. |
+| 16 | A pair is provisional unless every entry that came for it was read as a formula of its two metals. | That a formula with a third element is never read as one, and naming that element. |
 
 The proofs are about runs that finish, and don't rule out a crash. That the hull's points are in order is checked on every call, and arithmetic that overflowed would stop the program.
 

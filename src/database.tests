@@ -33,9 +33,8 @@ test "a second reading has the usual gaps, and adds no entries" {
     == ("1 2", ["second reading, the listing's total is 3, but its pages held 2"])
 }
 
-test "two readings are compared by id, method, formula and energy, even with a third element" {
-  formula = each("PtAl", "PtAlO")
-  entry = `{"id": "x", "method": "PBE", "energy": -11, "at": 5, "formula": ` + "\"{formula}\"}"
+test "two readings are compared by id, method, formula and energy" {
+  entry = `{"id": "x", "method": "PBE", "energy": -11, "at": 5, "formula": "PtAl"}`
   (from, to, has_changed) = each(
     (`"x"`, `"y"`, true),
     ("PBE", "LDA", true),
@@ -49,6 +48,12 @@ test "two readings are compared by id, method, formula and energy, even with a t
   (_, gaps) =
     read_from([first, web.reply(200, page), first, web.reply(200, page.replace(from, to))])
   expect gaps == if has_changed { ["the listing changed between two readings"] } else { [] }
+}
+
+test "a third element leaves a gap in a second reading too" {
+  oxide = page_from([Record { id: "1", formula: "PtO", energy: -9 }], 1, 1)
+  expect read_from([page_of(2, 2, [1]), page_of(2, 2, [2]), oxide])
+    == ("1 2", ["second reading, page 1, entry 1: the formula has another element, O"])
 }
 
 test "an empty listing has no gap" { expect read_from([page_of(each(0, 1), 0, [])]) == ("", []) }
@@ -213,11 +218,11 @@ fn Change.apply(self, edit stored: List<Record>, new_id: Str) {
 type FewEntries = Int where 1 <= it <= 8
 type PageSize = Int where 1 <= it <= 3
 
-// Each id has two methods. An entry with a third element is ignored, but counts in the total.
+// Each id has two methods.
 fn varied_entries(size: FewEntries) -> List<Record> {
   List.filled_by(size, i => Record {
     id: "{i / 2}",
-    formula: if i % 3 == 2 { "PtAlO" } else { "PtAl" },
+    formula: if i % 3 == 2 { "PtAl2" } else { "PtAl" },
     method: if i % 2 == 0 { "PBE" } else { "SCAN" },
     energy: -11,
   })
@@ -239,9 +244,8 @@ test "however entries move between pages, a listing with no gap has each of them
   listed = with Http = edit http { Client.new(:a, "https://alloys.example").read_pair("Al") }
   if changes.is_empty() { expect listed.gaps.is_empty() }
   if listed.gaps.is_empty() {
-    wanted = original.filter(entry => entry.formula == "PtAl")
     expect listed.entries.map(entry => "{entry.id} {entry.method.name}").sorted()
-      == wanted.map(entry => "{entry.id} {entry.method}").sorted()
+      == original.map(entry => "{entry.id} {entry.method}").sorted()
   }
 }
 

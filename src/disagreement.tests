@@ -6,7 +6,7 @@ import ./hull { CellEnergy, Point }
 // composition, whether it's about stability, and its spread.
 fn disagreements_in(rows: [(Str, Str, CellEnergy)], tolerance: Int) -> List<(Text, Bool, i128)> {
   calculations = rows.map(((name, text, energy)) => {
-    cell = formula.parse(text, "Al") else panic("it's of this pair")
+    cell = formula.parse(text, "Al")
     Calculation { id: text, method: Method { database: :a, name }, point: Point { cell, energy } }
   })
 

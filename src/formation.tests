@@ -1,7 +1,7 @@
 const pbe = Method { database: :a, name: "PBE" }
 
 fn entry_of(method: Method, text: Str, energy: RawEnergy) -> Entry {
-  Entry.new(text, method, formula.parse(text, "Al") else panic("it's of this pair"), energy)
+  Entry.new(text, method, formula.parse(text, "Al"), energy)
 }
 
 test "an alloy is measured against the lowest structure of each pure metal, atom for atom" {

@@ -13,6 +13,11 @@ pub table Problem | message: Str {
   too_many_atoms  | "the formula has over a million atoms of one metal"
 }
 
+// The first element of a formula that's neither platinum nor its partner.
+pub data ThirdElement { symbol: Text }
+
+pub fn ThirdElement.message(self) -> Text { "the formula has another element, {@symbol}" }
+
 pub fn Formula.atoms(self) -> Int { @platinum + @partner }
 
 pub fn Formula.is_alloy(self) -> Bool { @platinum > 0 and @partner > 0 }
@@ -51,12 +56,12 @@ fn term(symbol: Str, count: AtomCount) -> Text {
 const lower_case = ascii_set_where(c => c is 'a'..='z')
 const digits = ascii_set_where(c => c is '0'..='9')
 
-// Reads a formula such as "Pt3Al" or "Al2 Pt6". Returns none if it has any third element.
-pub fn parse(text: Str, partner: Str) -> Formula? {
+// Reads a formula such as "Pt3Al" or "Al2 Pt6".
+pub fn parse(text: Str, partner: Str) -> Formula {
   var rest = text.trim()
   if rest.is_empty() or not rest.is_ascii() { fail Problem.malformed }
 
-  var platinum_atoms: AtomCount = 0, partner_atoms: AtomCount = 0, has_third_element = false
+  var platinum_atoms: AtomCount = 0, partner_atoms: AtomCount = 0, third_element: Str? = none
   while not rest.is_empty() {
     symbol_end = rest.skip(1, lower_case)
     count_end = rest.skip(symbol_end, digits)
@@ -67,7 +72,7 @@ pub fn parse(text: Str, partner: Str) -> Formula? {
     } else if symbol == partner {
       partner_atoms = AtomCount.of(partner_atoms + count) else fail Problem.too_many_atoms
     } else if elements.is_element(symbol) {
-      has_third_element = true
+      third_element = third_element else symbol
     } else {
       fail Problem.malformed
     }
@@ -75,7 +80,8 @@ pub fn parse(text: Str, partner: Str) -> Formula? {
     rest = rest[count_end..].trim_start()
   }
 
-  if has_third_element { return none }
+  // This comes last, so that a malformed "PT3Al" isn't said to have phosphorus.
+  if third_element is some(symbol) { fail ThirdElement { symbol } }
   Formula { platinum: platinum_atoms, partner: partner_atoms }
 }
 

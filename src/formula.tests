@@ -1,15 +1,17 @@
 test "order, spaces, repeats and cell size don't change the composition" {
   text = each("Pt3Al", "AlPt3", "Al1Pt3", "Al2 Pt6", " Pt12Al4 ", "PtAlPt2")
-  expect parse(text, "Al")?.reduced() == Formula { platinum: 3, partner: 1 }
+  expect parse(text, "Al").reduced() == Formula { platinum: 3, partner: 1 }
 }
 
 test "a pure metal reduces to one atom" {
-  expect parse("Pt4", "Al")?.reduced() == Formula { platinum: 1, partner: 0 }
-  expect parse("W2", "W")?.reduced() == Formula { platinum: 0, partner: 1 }
+  expect parse("Pt4", "Al").reduced() == Formula { platinum: 1, partner: 0 }
+  expect parse("W2", "W").reduced() == Formula { platinum: 0, partner: 1 }
 }
 
-test "a formula with a third element isn't of this pair" {
-  expect parse(each("Pt2AlNi", "PtO2", "Ni", "PAl"), "Al") is none
+test "a formula with a third element is refused, and the first is named" {
+  (text, symbol) =
+    each(("Pt2AlNi", "Ni"), ("PtO2", "O"), ("Ni", "Ni"), ("PAl", "P"), ("Pt O2 Al H", "O"))
+  expect parse(text, "Al") fails ThirdElement(third) and third.symbol == symbol
 }
 
 test "a malformed formula is refused" {
@@ -65,15 +67,13 @@ test "a formula's terms add up, however they're written" (first: Term, rest: Lis
     0
   }))
 
-  expected: Formula? = if atoms[2] > 0 {
-    none
+  if atoms[2] > 0 {
+    expect parse(text, "Pd") fails ThirdElement { symbol: "P" }
   } else {
-    Formula { platinum: atoms[0], partner: atoms[1] }
+    expect parse(text, "Pd") == Formula { platinum: atoms[0], partner: atoms[1] }
   }
-
-  expect parse(text, "Pd") == expected
 }
 
 test "no text makes the parser panic" (text: Text) {
-  _ = parse(text, "Al") catch _ { none }
+  _ = parse(text, "Al") catch _ {}
 }

@@ -40,7 +40,7 @@ pub fn Listing.new(database: Database, partner: Str) -> Listing { Listing { data
 // How many different entries have come, whether or not they could be used.
 pub fn Listing.received(self) -> Size { @seen.size }
 
-// Whether the same entries came, in any order, counting those with a third element.
+// Whether the same entries came, in any order.
 pub fn Listing.has_same_entries(self, other: Listing) -> Bool { @seen == other.seen }
 
 pub fn Listing.add_gap(edit self, reason: Str) { @gaps.push(reason) }
@@ -71,7 +71,7 @@ pub spec fn Listing.accounts_for(self, raw: json.RawJson) -> Bool {
 }
 
 spec fn Record.is_kept(self, entries: [Entry], database: Database, partner: Str) -> Bool {
-  @entry(database, partner) returns found and found is some(entry) and entries.has(entry)
+  @entry(database, partner) returns entry and entries.has(entry)
 }
 
 fn Listing.add_entry(edit self, raw: json.RawJson, page_number: Int, entry_number: Int) {
@@ -85,14 +85,15 @@ fn Listing.add_entry(edit self, raw: json.RawJson, page_number: Int, entry_numbe
     }
 
     if not @seen.add(record.identity()) { return }
-    if record.entry(@database, @partner) is some(entry) { @entries.push(entry) }
+    @entries.push(record.entry(@database, @partner))
 
     // An entry that's revised between pages counts twice, and so could make up for a missed one.
     first_page = @first_pages.get_or_insert((record.id, record.method), page_number)
     if first_page != page_number { fail Revised { first_page } }
   } catch e {
     reason: Text = match e {
-      json.Error(problem) => "{problem}"
+      json.Error(problem) => third_element_in(raw, @partner)?.message() else "{problem}"
+      formula.ThirdElement(third) => third.message()
       formula.Problem(problem) => problem.message
       EnergyOutOfRange(_) => "the energy isn't within a billion eV of zero"
       Revised(revised) => {
@@ -107,19 +108,25 @@ fn Listing.add_entry(edit self, raw: json.RawJson, page_number: Int, entry_numbe
 type EnergyOutOfRange {}
 type Revised { first_page: Int }
 
-// Returns none if the formula has a third element.
-fn Record.entry(self, database: Database, partner: Str) -> Entry? {
-  // Only a third element sets an entry aside without a failure.
+data FormulaField is Json { formula: Text }
+
+// A third element is named even if the rest of its entry, such as the energy, can't be decoded.
+fn third_element_in(raw: json.RawJson, partner: Str) -> formula.ThirdElement? {
+  _ = formula.parse(raw.decode<FormulaField>().formula, partner) catch e {
+    if e is formula.ThirdElement(third) { return third }
+  }
+
+  none
+}
+
+fn Record.entry(self, database: Database, partner: Str) -> Entry {
   claim if succeeds {
-    formula.parse(@formula, partner) returns cell and result?.cell == cell
+    formula.parse(@formula, partner) returns cell
+      and raw_energy(@energy) is some(energy)
+      and result == Entry.new(@id, Method { database, name: @method }, cell, energy)
   }
 
-  claim if succeeds and result is some(entry) {
-    raw_energy(@energy) is some(energy)
-      and entry == Entry.new(@id, Method { database, name: @method }, entry.cell, energy)
-  }
-
-  cell = try formula.parse(@formula, partner)
+  cell = formula.parse(@formula, partner)
   energy = raw_energy(@energy) else fail EnergyOutOfRange {}
   Entry.new(@id, Method { database, name: @method }, cell, energy)
 }

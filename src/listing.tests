@@ -32,9 +32,11 @@ test "a bad entry is a gap, and the rest of its page is kept" {
   expect listing.gaps is [gap] and gap.starts_with("page 4, entry 1: ")
 }
 
-test "an entry with a third element is left out, and isn't a gap" {
-  listing = listing_of([good.replace("Al2Pt6", "AlNiPt2")])
-  expect listing.entries.is_empty() and listing.gaps.is_empty() and listing.received() == 1
+test "an entry with a third element is a gap that names it, whatever its other fields" {
+  (from, to) = each(("b-1", "b-2"), ("-49.25", "null"), (`"energy"`, `"other"`), ("PBE", " "))
+  listing = listing_of([good.replace("Al2Pt6", "AlNiPt2").replace(from, to), good])
+  expect listing.entries.size == 1 and listing.received() == 2
+  expect listing.gaps == ["page 4, entry 1: the formula has another element, Ni"]
 }
 
 test "a repeat counts once, but one id may have several methods" {

@@ -1,4 +1,5 @@
 // These tests run the real main against two fake databases, on a simulated network and clock.
+import time
 import server/scenarios {
   CommandResult, FakeResponse, PeerRequest, Peers, peer_address, run_command, set_peer,
 }
@@ -1024,5 +1025,61 @@ test "a shortlist doesn't look complete after a page for another metal" with Pee
       database A, page 1, entry 3: the formula has another element, Al
 
       """)
+  })
+}
+
+fn sound_pages(metals: [Str]) -> List<FakeResponse> {
+  metals.flat_map(metal => pages_of(one_alloy(metal), 4))
+}
+
+fn Scripted.times_of(self, peer: Str) -> List<Moment> {
+  @requests.filter(request => request.peer == peer).map(request => request.at)
+}
+
+// The pairs whose headings are marked, as in "Pt-Al Pt-V".
+fn provisional_pairs(output: Str) -> Text {
+  headings =
+    output.lines().filter(line => line.starts_with("Pt-") and line.ends_with("(provisional)"))
+  headings.map(heading => heading.cut(':').0).join(" ")
+}
+
+test "a long wait that comes with a 403 holds for the other metals" with Peers = Scripted {} {
+  with_databases(() => {
+    Peers.script("a", [asking_to_wait(120, 403)] + sound_pages(["V", "Ti"]))
+    run = run_command("Al V Ti")
+    expect Peers.asked_of("a") == "Pt,Al 1"
+    expect provisional_pairs(run.stdout) == "Pt-Al Pt-V Pt-Ti" and run.exit_code == 1
+  })
+}
+
+test "a short wait that comes with a 403 is waited out, with no retry" with Peers = Scripted {} {
+  with_databases(() => {
+    Peers.script("a", [asking_to_wait(2, 403)] + sound_pages(["V", "Ti"]))
+    run = run_command("Al V Ti")
+    expect Peers.asked_of("a") == "Pt,Al 1; Pt,V 1; Pt,Ti 1"
+    expect Peers.times_of("a") is [first, second, _] and second - first >= 2s
+    expect provisional_pairs(run.stdout) == "Pt-Al" and run.exit_code == 1
+  })
+}
+
+// The database's clock is `ahead` of ours.
+fn asking_by_date(seconds: Int, ahead: Duration, status: Int = 429) -> FakeResponse {
+  now = Clock.now() + ahead
+  FakeResponse {
+    status,
+    headers: [
+      ("retry-after", time.format_http(now + seconds * 1s)),
+      ("date", time.format_http(now)),
+    ],
+  }
+}
+
+test "a wait that's given as a date goes by the database's own clock" with Peers = Scripted {} {
+  ahead = each(-2m, 10m)
+  with_databases(() => {
+    Peers.script("a", [asking_by_date(3, ahead)] + sound_pages(["Al"]))
+    run = run_command("Al")
+    expect Peers.times_of("a") is [first, second] and 3s <= second - first < 4s
+    expect heading_of(run.stdout) == "Pt-Al: stable at PtAl" and run.exit_code == 0
   })
 }

@@ -477,7 +477,8 @@ test "a database is used again for pairs begun after its long wait" with Peers =
 
 type AnyWait = Int where 0 <= it <= 200
 type AnswerSeconds = Int where 0 <= it <= 29
-type Answer = page | refusal(Fault, AnyWait?, AnswerSeconds)
+type ErrorStatus = Int where 400 <= it <= 599
+type Answer = page | refusal(Fault, AnyWait?, AnswerSeconds) | any_error(ErrorStatus, AnyWait)
 
 // The rule itself is in `Struggling.respond`. While B is slow, some of A's long waits run out.
 test "no database is asked for anything while it wants to be left alone" (
@@ -485,6 +486,8 @@ test "no database is asked for anything while it wants to be left alone" (
   b_seconds: AnswerSeconds,
 ) with Peers = Struggling { page_count: 3 } {
   troubles: List<FakeResponse?> = answers.map(answer => {
+    if answer is :any_error(status, wait) { return asking_to_wait(wait, status) }
+
     :refusal(fault, wait, seconds) = answer else return none
     response = fault.response(wait)
     FakeResponse { ..response, delay_ms: response.delay_ms + seconds * 1000 }
@@ -1081,5 +1084,30 @@ test "a wait that's given as a date goes by the database's own clock" with Peers
     run = run_command("Al")
     expect Peers.times_of("a") is [first, second] and 3s <= second - first < 4s
     expect heading_of(run.stdout) == "Pt-Al: stable at PtAl" and run.exit_code == 0
+  })
+}
+
+type SomeWait = Int where 1 <= it <= 200
+
+// With `seconds_ahead`, the wait is given as a date, by a clock that's so far ahead of ours.
+test "a wait lasts as long as the database meant, whatever its status and its clock" (
+  status: ErrorStatus,
+  seconds: SomeWait,
+  seconds_ahead: i16?,
+) with Peers = Scripted {} {
+  with_databases(() => {
+    refusal = match seconds_ahead {
+      some(ahead) => asking_by_date(seconds, ahead * 1s, status)
+      none => asking_to_wait(seconds, status)
+    }
+
+    Peers.script("a", [refusal])
+    _ = run_command("Al V")
+    times = Peers.times_of("a")
+    if seconds > 96 {
+      expect times.size == 1
+    } else {
+      expect times.size > 1 and seconds * 1s <= times[1] - times[0] < (seconds + 1) * 1s
+    }
   })
 }

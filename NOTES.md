@@ -12,7 +12,7 @@ None.
 6. A disagreement between methods is never hidden by combining them.
 7. If a listing changes once while it's read, even behind a cache that obeys HTTP, its pair is either provisional, or gets the verdicts of the whole listing as it was before or after.
 8. No heading hides that an entry went unmeasured.
-9. No database is asked for anything during the seconds that it asked us to wait.
+9. No database is asked for anything during a wait that we can see, whatever error status it came with.
 10. An alloy within the platinum limits is on the shortlist exactly when some method, by itself, puts it within MEV of its line.
 11. A listed alloy shows every method that measured it, with the verdict, distance and disagreement of its pair's report, whatever the limits.
 12. No shortlist, as text or CSV, looks complete when a pair is incomplete.
@@ -37,8 +37,8 @@ None.
 - So is a pair for which an id and method come again on a later page, with another formula or energy. Both versions are used. On one page, they're just two entries.
 - Two readings are compared by each entry's id, method, formula as it's written, and energy before it's rounded. Order, page breaks and other fields don't. They aren't compared if the second has a gap.
 - A page gets 16 MiB, and three tries of 30 s if it times out, the connection fails or the status is 429, 500, 502, 503 or 504, however many retries came before it. It gets fewer if the database asks for a wait of over 96 s, or cuts off a page whose length it didn't give. A 404 or a redirect is an unreadable page, and not an empty listing.
-- A wait counts if it comes with one of those statuses, or with a 507, which is then tried again too. The limit is for each wait, and not for their sum.
-- A wait that's given as a date counts. It's turned into seconds by our own clock, so a database whose clock is ahead gets a longer wait than it meant.
+- A wait counts with any status from 400 up. It only earns another try for a 507, and then not if it's a date that has passed by our own clock. The limit is for each wait, and not for their sum.
+- A wait that's given as a date is measured from the answer's own `Date`. If that's missing or can't be read, our clock is used.
 - Reading goes on past a bad page. It stops, for that database and pair, if page 1 is unreadable, after three bad pages in a row, or at a wait of over 96 s.
 - A metal is named by its exact symbol, and metalloids such as Si count. One that's named twice is reported once, and counts once in a shortlist.
 - The shortlist ranks distances to a billionth of an eV, rounded up, as its CSV gives them. Two that are the same to that many places are a tie.

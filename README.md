@@ -41,7 +41,7 @@ A listing of more than one page is read twice, unless the first reading has a ga
 
 Every request asks for a fresh page, by `Cache-Control: no-cache, no-store` and `Pragma: no-cache`, so a cache that obeys HTTP makes no difference. A cache that gives a stored page anyway isn't noticed, even if it sends an `Age`. Behind one, the verdicts can be out of date or come from a mix of old and new pages, with no mark. The same goes for a database that tells its cache that a changed page is unchanged.
 
-A page gets three tries. If an answer that's worth retrying asks for a wait, by `Retry-After`, that database is sent nothing until the wait is over. A wait of up to 96 s is waited out. During a longer one the run goes on without that database, lists what it skipped as unread, and uses it again for pairs begun after the wait ends. A wait isn't remembered from one run to the next, and isn't seen if its answer has a gzip body that can't be unpacked, since the HTTP client then drops the headers.
+A page gets three tries. If an answer with any status from 400 up asks for a wait, by `Retry-After`, that database is sent nothing until the wait is over. A wait of up to 96 s is waited out. During a longer one the run goes on without that database, lists what it skipped as unread, and uses it again for pairs begun after the wait ends. A wait isn't remembered from one run to the next, and isn't seen if its answer has a gzip body that can't be unpacked, since the HTTP client then drops the headers.
 
 If anything for a pair couldn't be read, all its verdicts say "(provisional)", and the report lists what's missing. The exit code is 0 if everything was read, 1 if any pair is provisional, and 2 for a wrong command line or address.
 
@@ -98,7 +98,7 @@ Three jobs are only tested, whichever rule they serve:
 | 6 | Methods are said to disagree exactly when one's own line gives another verdict, or their best formation energies are more than the tolerance apart. Each method that measured the alloy then has a row with its own verdict. | |
 | 7 | A listing with no gap was read twice if it has several pages, and both readings had no gap and were found to match. The entries that are used all come from one reading. | Comparing the readings, using the first, that two readings catch any one change, and that a cache makes no difference. |
 | 8 | If any entries weren't measured, the heading says how many. | That each is listed under the tables. |
-| 9 | Nothing about waits is proved. | That no request comes during a wait, that a short one costs no page, and that a database is used again after a long one. |
+| 9 | Nothing about waits is proved. | That no request comes during a wait, how long a wait lasts, that a short one costs no page, and that a database is used again after a long one. |
 | 10 | The shortlist has just the alloys that are within the platinum limits, and at most MEV above some method's own line. The limits go by % Pt to the nearest tenth. | The ranking. |
 | 11 | Whatever the limits, a listed alloy keeps the findings of its pair's report, with each method that measured it once. Its verdict says "(provisional)" exactly when its pair is. | That each method is written out. |
 | 12 | The shortlist's heading counts the unmeasured entries of the pairs that reach it, and says "(provisional)" if any of them is. Each of them that's incomplete is named at the end, in both the text and the CSV. | The lines there that say what couldn't be read. |

@@ -7,6 +7,7 @@ import ./waits
 // A database that has gone down or is stuck on one page may still have thousands to ask for.
 const max_bad_pages_in_a_row = 3
 
+// The client also retries a 507, if that asks for a wait.
 const retried_statuses: List<u16> = [429, 500, 502, 503, 504]
 
 // These have a cache pass each request on. Without `no-store`, it could keep the first reading and
@@ -153,8 +154,7 @@ spec fn is_all_in(page: Page, listed: Listing) -> Bool {
 type Unread { reason: Text, is_long_wait: Bool = false }
 
 fn Client.fetch(self, partner: Str, number: Int) -> Page {
-  // The client also retries a 507, if that asks for a wait.
-  with Http = waits.Gate { database: @database, statuses: retried_statuses + [507] } {
+  with Http = waits.Gate { database: @database } {
     @api.get_json<Page>("/entries?elements=Pt,{partner}&page={number}") catch e {
       wait = waits.long_wait(@database) else fail Unread { reason: e.operator_message() }
       fail Unread { reason: wait.reason(), is_long_wait: true }

@@ -107,9 +107,25 @@ test "a wait that's given as a date is kept to" {
     == ["page 1 and any after it: the database asked for a wait of 120 s"]
 }
 
-test "there's no wait after an answer that isn't worth retrying, or whose figure is unreadable" {
-  answers: List<web.SendResult> =
-    each([asking_to_wait("120", 404)], List.filled(3, asking_to_wait(each("soon", "-120"))))
+test "a date is measured by our clock if the answer's own can't be read" {
+  date = each("", "soon", "Mon, 01 Mar 2027 08:00:00 SAST")
+  busy = web.reply(429, "", [("retry-after", "Mon, 01 Mar 2027 09:03:00 GMT"), ("date", date)])
+  expect read_from([busy]).1 == ["page 1 and any after it: the database asked for a wait of 180 s"]
+}
+
+test "a wait doesn't make a refusal worth retrying, but holds for the next page" {
+  refusal = asking_to_wait("60", each(400, 403, 404, 408, 501, 599))
+  started = Clock.now()
+  (ids, gaps) = read_from([page_of(3, 3, [1]), refusal, page_of(3, 3, [3])])
+  expect ids == "1 3" and gaps is [gap] and gap.starts_with("page 2: ")
+  expect 60s <= Clock.now() - started < 61s
+}
+
+test "there's no wait after an answer that isn't an error, or whose figure is unreadable" {
+  answers: List<web.SendResult> = each(
+    [asking_to_wait("120", each(200, 302, 399))],
+    List.filled(3, asking_to_wait(each("soon", "-120"))),
+  )
   started = Clock.now()
   expect read_from([page_of(3, 3, [1])] + answers + [page_of(3, 3, [3])]).0 == "1 3"
   expect Clock.now() - started < 2s

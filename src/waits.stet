@@ -1,5 +1,6 @@
 // Keeps to the waits that databases ask for, across tries, pages and metals.
 import tasks
+import time
 import web
 import ./formation { Database }
 
@@ -31,8 +32,8 @@ pub fn long_wait(database: Database) -> Wait? {
 }
 
 // Stands between a database's client and the network, so that it sees the client's retries too. It
-// heeds a Retry-After that comes with one of `statuses`.
-pub data Gate { database: Database, statuses: [u16] }
+// heeds a Retry-After that comes with any error status.
+pub data Gate { database: Database }
 
 pub Gate is Http {
   fn send(self, url: Url, via: web.Route, request: web.Request) -> Http.send {
@@ -48,7 +49,7 @@ pub Gate is Http {
 
     answer = Http.send(url, via, request)
     match answer {
-      :ok(:response(response)) if @statuses.has(response.status) => {
+      :ok(:response(response)) if response.status >= 400 => {
         if wait_in(response) is some(wait) { Waits.note(@database, wait) }
       }
       :ok(_) => {}
@@ -78,10 +79,15 @@ pub Gate is Http {
     wait_to_retry
 }
 
-// A wait that's given as a date is turned into seconds.
+// The database's clock may not agree with ours, so a date is measured from the answer's own.
 fn wait_in(response: web.Response) -> Wait? {
-  length = try response.retry_after(Clock.now(), limit: forever)
+  sent_at = date_of(response) else Clock.now()
+  length = try response.retry_after(sent_at, limit: forever)
   figure = (try response.header("retry-after")).trim()
   seconds: Text = if figure.to_float() is none { "{length.round_up(1s).seconds()}" } else { figure }
   Wait { seconds, length, asked_at: Clock.monotonic() }
+}
+
+fn date_of(response: web.Response) -> Moment? {
+  time.parse_http(try response.header("date"), Clock.now())
 }

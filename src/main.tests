@@ -1111,3 +1111,42 @@ test "a wait lasts as long as the database meant, whatever its status and its cl
     }
   })
 }
+
+const no_answer = FakeResponse { delay_ms: 3_600_000 }
+
+const gave_up_on_a = "database A, page 1 and any after it: "
+  + "we gave up on the database, after no answer for 2 metals in a row"
+
+// The report of one pair, from the output for several.
+fn report_for(metal: Str, output: Str) -> Str {
+  from_heading = output.cut_text("Pt-{metal}: ").1 else panic("it has no report")
+  from_heading.cut_text("\nPt-").0
+}
+
+test "a database that never answers is given up on after two metals" with Peers = Scripted {} {
+  metals: [Str] = ["Al", "V", "Ti", "Cr"]
+  with_databases(() => {
+    Peers.script("a", List.filled(12, no_answer))
+    Peers.script("b", sound_pages(metals))
+    started = Clock.now()
+    run = run_command("Al V Ti Cr")
+    expect Peers.asked_of("a") == "Pt,Al 1; Pt,Al 1; Pt,Al 1; Pt,V 1; Pt,V 1; Pt,V 1"
+    expect Clock.now() - started < 184s and run.exit_code == 1
+    for at, metal in metals {
+      written = report_for(metal, run.stdout)
+      expect heading_of(written) == "stable at Pt{metal} (provisional)"
+      expect gaps_of(written) is [gap] and (gap == gave_up_on_a) == (at >= 2)
+    }
+  })
+}
+
+test "a database isn't given up on for two metals that aren't in a row" with Peers = Scripted {} {
+  silence = List.filled(3, no_answer)
+  with_databases(() => {
+    Peers.script("a", silence + sound_pages(["V"]) + silence + sound_pages(["Cr"]))
+    Peers.script("b", sound_pages(["Al", "V", "Ti", "Cr"]))
+    run = run_command("Al V Ti Cr")
+    expect Peers.times_of("a").size == 8
+    expect provisional_pairs(run.stdout) == "Pt-Al Pt-Ti" and run.exit_code == 1
+  })
+}

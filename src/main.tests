@@ -1114,8 +1114,10 @@ test "a wait lasts as long as the database meant, whatever its status and its cl
 
 const no_answer = FakeResponse { delay_ms: 3_600_000 }
 
-const gave_up_on_a = "database A, page 1 and any after it: "
-  + "we gave up on the database, after no answer for 2 metals in a row"
+fn gave_up_on(label: Str) -> Text {
+  "database {label}, page 1 and any after it: "
+    + "we gave up on the database, after no answer for 2 metals in a row"
+}
 
 // The report of one pair, from the output for several.
 fn report_for(metal: Str, output: Str) -> Str {
@@ -1135,7 +1137,7 @@ test "a database that never answers is given up on after two metals" with Peers 
     for at, metal in metals {
       written = report_for(metal, run.stdout)
       expect heading_of(written) == "stable at Pt{metal} (provisional)"
-      expect gaps_of(written) is [gap] and (gap == gave_up_on_a) == (at >= 2)
+      expect gaps_of(written) is [gap] and (gap == gave_up_on("A")) == (at >= 2)
     }
   })
 }
@@ -1148,5 +1150,53 @@ test "a database isn't given up on for two metals that aren't in a row" with Pee
     run = run_command("Al V Ti Cr")
     expect Peers.times_of("a").size == 8
     expect provisional_pairs(run.stdout) == "Pt-Al Pt-Ti" and run.exit_code == 1
+  })
+}
+
+// The ways for a metal to get something besides timeouts. Each comes after that many of them.
+type Timeouts = Int where 0 <= it <= 2
+
+type SignOfLife =
+  | page(Timeouts)
+  | refusal(Timeouts)
+  | busy(Timeouts)
+  | dropped(Timeouts)
+  | first_page_only
+
+// A reply for each of one metal's tries.
+fn replies_with(sign: SignOfLife?) -> List<FakeResponse> {
+  silence = List.filled(3, no_answer)
+  match sign {
+    none => silence
+    some(:page(n)) => silence[..n] + [FakeResponse { body: page_json([], 1, 1) }]
+    some(:refusal(n)) => silence[..n] + [FakeResponse { status: 404 }]
+    some(:busy(n)) => silence[..n] + [FakeResponse { status: 503 }] + silence[n + 1..]
+    some(:dropped(n)) => silence[..n] + [FakeResponse { status: 0 }] + silence[n + 1..]
+    some(:first_page_only) => pages_of(six_entries[..2], 1)[..1] + silence
+  }
+}
+
+test "a database gets every try until two metals in a row have only timeouts, and then none" (
+  a: [SignOfLife?; 6],
+  b: [SignOfLife?; 6],
+) with Peers = Scripted {} {
+  metals: [Str] = ["Al", "V", "Ti", "Cr", "Ni", "Co"]
+  with_databases(() => {
+    Peers.script("a", a.flat_map(sign => replies_with(sign)))
+    Peers.script("b", b.flat_map(sign => replies_with(sign)))
+    run = run_command(metals.join(" "))
+    for (peer, label, signs) in [("a", "A", a), ("b", "B", b)] {
+      var has_given_up = false
+      for at, metal in metals {
+        if signs[..at] is [.., none, none] { has_given_up = true }
+
+        tries = Peers.asked_of(peer).count("Pt,{metal} ")
+        expect tries == if has_given_up { 0 } else { replies_with(signs[at]).size }
+
+        written = report_for(metal, run.stdout)
+        expect gaps_of(written).has(gave_up_on(label)) == has_given_up
+        if has_given_up { expect heading_of(written).ends_with("(provisional)") }
+      }
+    }
   })
 }

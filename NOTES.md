@@ -40,6 +40,7 @@ None.
 - A wait counts with any status from 400 up. It only earns another try for a 507, and then not if it's a date that has passed by our own clock. The limit is for each wait, and not for their sum.
 - A wait that's given as a date is measured from the answer's own `Date`. If that's missing or can't be read, our clock is used.
 - Reading goes on past a bad page. It stops, for that database and pair, if page 1 is unreadable, after three bad pages in a row, or at a wait of over 96 s.
+- Towards giving up on a database, a try has timed out if its 30 s pass with no status, even while connecting. An answer that stalls after its status is still an answer. A metal that's skipped during a wait doesn't count.
 - A metal is named by its exact symbol, and metalloids such as Si count. One that's named twice is reported once, and counts once in a shortlist.
 - The shortlist ranks distances to a billionth of an eV, rounded up, as its CSV gives them. Two that are the same to that many places are a tie.
 - Votes rank the shortlist, and don't pick it (rule 10). So with `--vote-by-name`, an alloy that only A's PBE is for, and B's PBE is against, is listed with no vote for it. Its `0 of 1` ranks below `1 of 2` and above `1 of 3`, since fewest votes against comes first.

@@ -43,6 +43,8 @@ Every request asks for a fresh page, by `Cache-Control: no-cache, no-store` and 
 
 A page gets three tries. If an answer with any status from 400 up asks for a wait, by `Retry-After`, that database is sent nothing until the wait is over. A wait of up to 96 s is waited out. During a longer one the run goes on without that database, lists what it skipped as unread, and uses it again for pairs begun after the wait ends. A wait isn't remembered from one run to the next, and isn't seen if its answer has a gzip body that can't be unpacked, since the HTTP client then drops the headers.
 
+Once every try at a database has timed out for two metals in a row, the run gives up on it. Each later pair is provisional, and says so under what couldn't be read. Until then, any answer from it, or any other kind of failure, starts the count again. The other database is read as usual.
+
 If anything for a pair couldn't be read, all its verdicts say "(provisional)", and the report lists what's missing. The exit code is 0 if everything was read, 1 if any pair is provisional, and 2 for a wrong command line or address.
 
 ## A shortlist for many metals
@@ -82,7 +84,7 @@ The numbers are those of the rules in NOTES.md. A *gap* is anything that may be 
 
 Three jobs are only tested, whichever rule they serve:
 
-- **Reading the input:** the options, which pages to ask for, the three tries, which answers and entries are unreadable, and what an entry's formula, method and energy are.
+- **Reading the input:** the options, which pages to ask for, the three tries, when to give up on a database, which answers and entries are unreadable, and what an entry's formula, method and energy are.
 - **Passing it on:** that every metal that's named is read and then reaches its report or the shortlist, with the listings that came for it, and that A's methods are kept apart from B's.
 - **Writing the output:** its names, numbers and order, the CSV's quoting, and that headings and tables are put together and printed. The table says where wording is proved.
 

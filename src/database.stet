@@ -2,6 +2,7 @@
 import web
 import ./formation { Database }
 import ./listing { Listing, Page }
+import ./silence { Silences }
 import ./waits
 
 // A database that has gone down or is stuck on one page may still have thousands to ask for.
@@ -154,7 +155,9 @@ spec fn is_all_in(page: Page, listed: Listing) -> Bool {
 type Unread { reason: Text, is_long_wait: Bool = false }
 
 fn Client.fetch(self, partner: Str, number: Int) -> Page {
-  with Http = waits.Gate { database: @database } {
+  if Silences.is_too_long(@database) { fail Unread { reason: silence.reason } }
+
+  with Http = waits.Gate { database: @database, metal: partner } {
     @api.get_json<Page>("/entries?elements=Pt,{partner}&page={number}") catch e {
       wait = waits.long_wait(@database) else fail Unread { reason: e.operator_message() }
       fail Unread { reason: wait.reason(), is_long_wait: true }

@@ -1,8 +1,9 @@
 import json
 import ./samples { Record, page_holding }
+import ./silence { Silences }
 import ./waits { Waits }
 
-with Waits = waits.Latest.new()
+with Waits = waits.Latest.new(), Silences = silence.Tally.new()
 
 // A page that has one entry for each of `ids`.
 fn page_of(pages: Int, total: Int, ids: [Int]) -> web.SendResult {
@@ -129,6 +130,23 @@ test "there's no wait after an answer that isn't an error, or whose figure is un
   started = Clock.now()
   expect read_from([page_of(3, 3, [1])] + answers + [page_of(3, 3, [3])]).0 == "1 3"
   expect Clock.now() - started < 2s
+}
+
+test "a timeout before any status counts towards giving up, and no other failure does" {
+  (failure, is_silence): (web.SendResult, Bool) = each(
+    (:timed_out, true),
+    (:not_sent(:timed_out), true),
+    (:not_sent(:refused(:not_listening)), false),
+    (:lost(:no_response), false),
+    (:truncated(200, :timed_out), false),
+  )
+  var http = web.FakeHttp { replies: List.filled(9, failure) }
+  client = Client.new(:a, "https://alloys.example")
+  with Http = edit http {
+    for metal in ["Al", "V", "Ti"] { expect client.read_pair(metal).gaps.size == 1 }
+  }
+
+  expect http.sent.size == if is_silence { 6 } else { 9 }
 }
 
 test "a refusal or a redirect is a gap at once, even if it comes with a page" {

@@ -16,6 +16,7 @@ import ./hull { Percent }
 import ./report
 import ./shortlist { Criteria }
 import ./shortlist_report
+import ./silence { Silences }
 import ./survey { Survey }
 import ./waits { Waits }
 
@@ -144,7 +145,9 @@ fn main() -> u8 {
   (a, b) = connect() catch e { return io.report(Exit.bad_setting.code, "platinum: {e}") }
 
   // The report says which pages couldn't be read and why, so the client needn't log that too.
-  with Http = client.new_pool(quiet: true), Waits = waits.Latest.new() {
+  with Http = client.new_pool(quiet: true),
+      Waits = waits.Latest.new(),
+      Silences = silence.Tally.new() {
     report_pairs(a, b, options).code
   }
 }

@@ -3,6 +3,7 @@ import tasks
 import time
 import web
 import ./formation { Database }
+import ./silence { Silences }
 
 // The run goes on without a database that asks for longer than this.
 const longest_wait = 96s
@@ -32,8 +33,8 @@ pub fn long_wait(database: Database) -> Wait? {
 }
 
 // Stands between a database's client and the network, so that it sees the client's retries too. It
-// heeds a Retry-After that comes with any error status.
-pub data Gate { database: Database }
+// heeds a Retry-After that comes with any error status, and tells `Silences` of each try.
+pub data Gate { database: Database, metal: Str }
 
 pub Gate is Http {
   fn send(self, url: Url, via: web.Route, request: web.Request) -> Http.send {
@@ -48,6 +49,7 @@ pub Gate is Http {
     }
 
     answer = Http.send(url, via, request)
+    Silences.note_try(@database, @metal, silence.is_timeout(answer))
     match answer {
       :ok(:response(response)) if response.status >= 400 => {
         if wait_in(response) is some(wait) { Waits.note(@database, wait) }

@@ -1200,3 +1200,34 @@ test "a database gets every try until two metals in a row have only timeouts, an
     }
   })
 }
+
+// With no tolerance, how PtAl's methods differ in the report's two rows, the shortlist and the
+// CSV's two rows.
+fn differences() -> List<Text> {
+  ["", "--shortlist 25", "--shortlist 25 --csv"].flat_map(options => {
+    run = run_command("--tolerance 0 {options} Al")
+    expect run.exit_code == 0
+    run.stdout.lines().filter_map(line => {
+      figure = (try line.cut_text("energy, by ").1).cut(' ').0.cut('"').0
+      "{figure}"
+    })
+  })
+}
+
+fn with_ptal_at(energy: F64) -> List<Record> {
+  records_of([("PBE", "Pt", -6.0), ("PBE", "Al", -4.0), ("PBE", "PtAl", energy)])
+}
+
+test "a difference that's too small to show isn't given as 0.0" with Peers = Stocked {} {
+  thirds = records_of([("PBE", "Pt3", -19.0), ("PBE", "Al3", -13.0), ("PBE", "Pt3Al3", -32.6)])
+  (a, b, figure) = each(
+    (one_alloy("Al"), with_ptal_at(-12.00008), "<0.1"),
+    (thirds, with_ptal_at(-10.2), "<0.1"),
+    (one_alloy("Al"), with_ptal_at(-12.0002), "0.1"),
+  )
+  with_databases(() => {
+    Peers.stock("a Pt,Al", a)
+    Peers.stock("b Pt,Al", b)
+    expect differences() == List<Text>.filled(5, figure)
+  })
+}

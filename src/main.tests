@@ -1231,3 +1231,24 @@ test "a difference that's too small to show isn't given as 0.0" with Peers = Sto
     expect differences() == List<Text>.filled(5, figure)
   })
 }
+
+type ThreeDigits = Int where 1 <= it <= 999
+
+test "a difference of any size is given truly, and never as zero" (
+  digits: ThreeDigits,
+  magnitude: UpToSix,
+) with Peers = Stocked {} {
+  nanoelectronvolts = digits * 10.pow(magnitude - 1)
+  with_databases(() => {
+    Peers.stock("a Pt,Al", one_alloy("Al"))
+    Peers.stock("b Pt,Al", with_ptal_at(-12.0 - F64(2 * nanoelectronvolts) / 1e9))
+    figures = differences()
+    expect figures == List.filled(5, figures[0])
+    if nanoelectronvolts <= 50_000 {
+      expect figures[0] == "<0.1"
+    } else {
+      expect figures[0].replace(".", "").to_int() is some(tenths)
+        and (tenths * 100_000 - nanoelectronvolts).abs() <= 50_000
+    }
+  })
+}

@@ -25,7 +25,7 @@ None.
 - A method is a database and a name together, so "PBE" in A and "PBE" in B are two methods. With `--vote-by-name` they share a vote, but each still has its own pure metals and its own line.
 - Verdicts come from one line beneath all methods' points. That favours whichever method binds most strongly, and one whose only pure metal is a poor structure, such as a lone atom, can push every other method's alloys off the line. It shows as disagreements.
 - Of several entries for a composition or a pure metal, the lowest in energy per atom counts. The first wins a tie, with database A before B.
-- An alloy exactly on the line, after the rounding below, is stable. One that's above it by too little to show is printed as `<0.1`, never `0.0`.
+- An alloy exactly on the line, after the rounding below, is stable. One that's above it by too little to show is printed as `<0.1`, never `0.0`. So is a difference in energy that methods disagree by.
 - Energies are rounded to a billionth of an eV as they're read, and a pure metal's energy per atom is rounded up to one. Nothing else is rounded before a verdict, or before energies are compared with the tolerance. That rounding stands even where it breaks an exact tie between methods: an alloy exactly on another method's line can be "unstable" by `<0.1`, and methods exactly the tolerance apart can disagree.
 - If several stable compositions are in line, an alloy separates into the nearest on each side.
 - Methods that differ in both verdict and energy are listed as differing in "verdict", with each one's energy beside it.

@@ -177,7 +177,7 @@ pub fn subject_text(comparison: Comparison) -> Text {
   } else if comparison.is_about_stability() {
     "verdict"
   } else {
-    "energy, by {energy_text(comparison.spread())}"
+    "energy, by {difference_text(comparison.spread())}"
   }
 }
 
@@ -197,8 +197,13 @@ fn product_text(product: Product, partner: Str) -> Text {
 // Only a stable alloy is shown at 0.0.
 pub fn distance_text(verdict: Verdict) -> Text {
   separation = verdict.separation else return "0.0"
-  distance = millielectronvolts(separation.distance)
-  if distance == 0 { "<0.1" } else { "{distance}" }
+  difference_text(separation.distance)
+}
+
+// For a difference that's above zero, which 0.0 would deny.
+fn difference_text(nanoelectronvolts: i128) -> Text {
+  rounded = millielectronvolts(nanoelectronvolts)
+  if rounded == 0 { "<0.1" } else { "{rounded}" }
 }
 
 pub fn energy_text(nanoelectronvolts: i128) -> Text { "{millielectronvolts(nanoelectronvolts)}" }

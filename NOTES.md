@@ -1,7 +1,7 @@
 # Notes
 
 ## Open questions
-None.
+- Should a page that comes with an `Age` above 0 make its pair provisional? We take a cache to obey HTTP if it honours a request for a fresh page, but RFC 9111 lets one decline, and many public ones do. Marking such pages would catch that, and could leave every pair provisional behind such a cache. For now they aren't marked, and README.md gives the limit.
 
 ## Rules that must always hold
 1. An alloy is only measured against pure metals calculated by its own method. Raw energies from different methods are never compared.
@@ -26,7 +26,7 @@ None.
 - Verdicts come from one line beneath all methods' points. That favours whichever method binds most strongly, and one whose only pure metal is a poor structure, such as a lone atom, can push every other method's alloys off the line. It shows as disagreements.
 - Of several entries for a composition or a pure metal, the lowest in energy per atom counts. The first wins a tie, with database A before B.
 - An alloy exactly on the line, after the rounding below, is stable. One that's above it by too little to show is printed as `<0.1`, never `0.0`. So is a difference in energy that methods disagree by.
-- Energies are rounded to a billionth of an eV as they're read, and a pure metal's energy per atom is rounded up to one. Nothing else is rounded before a verdict, or before energies are compared with the tolerance. That rounding stands even where it breaks an exact tie between methods: an alloy exactly on another method's line can be "unstable" by `<0.1`, and methods exactly the tolerance apart can disagree.
+- An energy is read to about 15 significant digits, and then rounded to a billionth of an eV. A pure metal's energy per atom is rounded up to one. Nothing else is rounded before a verdict, or before energies are compared with the tolerance. That rounding stands even where it breaks an exact tie between methods: an alloy exactly on another method's line can be "unstable" by `<0.1`, and methods exactly the tolerance apart can disagree.
 - If several stable compositions are in line, an alloy separates into the nearest on each side.
 - Methods that differ in both verdict and energy are listed as differing in "verdict", with each one's energy beside it.
 - Method names are compared exactly as they're written.
@@ -37,10 +37,13 @@ None.
 - So is a pair for which an id and method come again on a later page, with another formula or energy. Both versions are used. On one page, they're just two entries.
 - Two readings are compared by each entry's id, method, formula as it's written, and energy before it's rounded. Order, page breaks and other fields don't. They aren't compared if the second has a gap.
 - A page gets 16 MiB, and three tries of 30 s if it times out, the connection fails or the status is 429, 500, 502, 503 or 504, however many retries came before it. It gets fewer if the database asks for a wait of over 96 s, or cuts off a page whose length it didn't give. A 404 or a redirect is an unreadable page, and not an empty listing.
-- A wait counts with any status from 400 up. It only earns another try for a 507, and then not if it's a date that has passed by our own clock. The limit is for each wait, and not for their sum.
+- A 429 or 503 whose gzip body can't be unpacked gets one try, since its wait can't be seen. So does one that says `X-Should-Retry: false`, though its wait is heeded.
+- A page that isn't valid JSON is lost whole, even for one `NaN`.
+- A wait counts with any status from 400 up. It only earns another try for a 507, and then not if it's a date that has passed by our own clock. The limit is for each wait, and not for their sum, and nothing is printed during one.
 - A wait that's given as a date is measured from the answer's own `Date`. If that's missing or can't be read, our clock is used.
 - Reading goes on past a bad page. It stops, for that database and pair, if page 1 is unreadable, after three bad pages in a row, or at a wait of over 96 s.
-- Towards giving up on a database, a try has timed out if its 30 s pass with no status, even while connecting. An answer that stalls after its status is still an answer. A metal that's skipped during a wait doesn't count.
+- Towards giving up on a database, a try has timed out if its time runs out before all its headers have come, even while connecting. An answer whose body stalls is still an answer. A metal that's skipped during a wait doesn't count.
+- A and B may have the same address, and then each calculation counts as two methods'.
 - A metal is named by its exact symbol, and metalloids such as Si count. One that's named twice is reported once, and counts once in a shortlist.
 - The shortlist ranks distances to a billionth of an eV, rounded up, as its CSV gives them. Two that are the same to that many places are a tie.
 - Votes rank the shortlist, and don't pick it (rule 10). So with `--vote-by-name`, an alloy that only A's PBE is for, and B's PBE is against, is listed with no vote for it. Its `0 of 1` ranks below `1 of 2` and above `1 of 3`, since fewest votes against comes first.

@@ -111,6 +111,6 @@ Three jobs are only tested, whichever rule they serve:
 
 The proofs are about runs that finish, and don't rule out a crash. That the hull's points are in order is checked on every call, and arithmetic that overflowed would stop the program.
 
-They're also about the entries that came, with energies, pure metals and distances rounded to a billionth of an eV. That rounding can break an exact tie between methods.
+They're also about the entries that came, with energies read to about 15 significant digits, and energies, pure metals and distances rounded to a billionth of an eV. That rounding can break an exact tie between methods.
 
 The tests use fake databases that fail in many ways, ask for waits, change between pages or are behind a cache, and compare verdicts, disagreements and shortlists with slow searches on generated entries. test/databases.py compares the built program with exact fractions and runs it on 200,000 entries, both for one metal and for a shortlist of 28, and on 5,000 names that share votes. It hasn't been run against a real database.

@@ -132,7 +132,7 @@ test "there's no wait after an answer that isn't an error, or whose figure is un
   expect Clock.now() - started < 2s
 }
 
-test "a timeout before any status counts towards giving up, and no other failure does" {
+test "a timeout with no answer counts towards giving up, and no other failure does" {
   (failure, is_silence): (web.SendResult, Bool) = each(
     (:timed_out, true),
     (:not_sent(:timed_out), true),

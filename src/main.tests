@@ -1252,3 +1252,14 @@ test "a difference of any size is given truly, and never as zero" (
     }
   })
 }
+
+test "a 429 or 503 gets one try if it says so, or has bad gzip" with Peers = Scripted {} {
+  header: (Text, Text) = each(("x-should-retry", "false"), ("content-encoding", "gzip"))
+  busy = FakeResponse { status: each(429, 503), headers: [header], body: "busy" }
+  with_databases(() => {
+    Peers.script("a", [busy] + sound_pages(["Al"]))
+    run = run_command("Al")
+    expect Peers.asked_of("a") == "Pt,Al 1"
+    expect provisional_pairs(run.stdout) == "Pt-Al" and run.exit_code == 1
+  })
+}

@@ -30,7 +30,7 @@ fn Tally.is_too_long(self, database: Database) -> Bool {
   @by_database.get(database) is some(silence) and silence.metals.size >= max_silent_metals
 }
 
-// An answer whose body stalls after its status is :truncated, and so isn't a timeout.
+// An answer whose body stalls is :truncated, and so isn't a timeout.
 pub fn is_timeout(answer: web.Http.send) -> Bool {
   answer is :timed_out | :ok(:timed_out) | :ok(:not_sent(:timed_out))
 }

@@ -35,11 +35,12 @@
 - The line for an entry with a third element names the first one, whatever its other fields hold. If the formula has another fault too, the line gives that instead.
 - A pair is also provisional if a page brings nothing new, the listing's size changes while it's read, or its entries don't add up to its total.
 - So is a pair for which an id and method come again on a later page, with another formula or energy. Both versions are used. On one page, they're just two entries.
-- Two readings are compared by each entry's id, method, formula as it's written, and energy before it's rounded. Order, page breaks and other fields don't. They aren't compared if the second has a gap.
+- Two readings are compared by each entry's id, method, formula as it's written, and energy before it's rounded. Order, page breaks and other fields don't count. They aren't compared if the second has a gap.
 - A page gets 16 MiB, and three tries of 30 s if it times out, the connection fails or the status is 429, 500, 502, 503 or 504, however many retries came before it. It gets fewer if the database asks for a wait of over 96 s, or cuts off a page whose length it didn't give. A 404 or a redirect is an unreadable page, and not an empty listing.
 - A 429 or 503 whose gzip body can't be unpacked gets one try, since its wait can't be seen. So does one that says `X-Should-Retry: false`, though its wait is heeded.
 - A page that isn't valid JSON is lost whole, even for one `NaN`.
-- A wait counts with any status from 400 up. It only earns another try for a 507, and then not if it's a date that has passed by our own clock. The limit is for each wait, and not for their sum, and nothing is printed during one.
+- A wait counts with any status from 400 up. The limit of 96 s is for each wait, and not for their sum. Nothing is printed during one.
+- A 507 that asks for a wait is tried again too, unless it gives a date that has passed by our own clock.
 - A wait that's given as a date is measured from the answer's own `Date`. If that's missing or can't be read, our clock is used.
 - Reading goes on past a bad page. It stops, for that database and pair, if page 1 is unreadable, after three bad pages in a row, or at a wait of over 96 s.
 - Towards giving up on a database, a try has timed out if its time runs out before all its headers have come, even while connecting. An answer whose body stalls is still an answer. A metal that's skipped during a wait doesn't count.

@@ -39,7 +39,7 @@ An alloy whose method lacks a pure metal is listed as not measured, and the head
 
 A listing of more than one page is read twice, unless the first reading has a gap. The verdicts come from the first reading alone, and are provisional if the second has a gap or holds other entries. That catches any one change while it's read. Two readings can still miss an entry if the listing changes more than once and both go wrong alike, as when an entry is swapped for another, swapped back before the second reading and then swapped again. Nor can they show an entry that's left out of both the pages and the total each time, or a change after the last page.
 
-Every request asks for a fresh page, by `Cache-Control: no-cache, no-store` and `Pragma: no-cache`, so a cache that obeys HTTP makes no difference. A cache that gives a stored page anyway isn't noticed, even if it sends an `Age`. Behind one, the verdicts can be out of date or come from a mix of old and new pages, with no mark. The same goes for a database that tells its cache that a changed page is unchanged.
+Every request asks for a fresh page, by `Cache-Control: no-cache, no-store` and `Pragma: no-cache`, so a cache that honours that request makes no difference. A cache that gives a stored page anyway isn't noticed, even if it sends an `Age`. Behind one, the verdicts can be out of date or come from a mix of old and new pages, with no mark. The same goes for a database that tells its cache that a changed page is unchanged.
 
 A page gets three tries. If an answer with any status from 400 up asks for a wait, by `Retry-After`, that database is sent nothing until the wait is over. A wait of up to 96 s is waited out. During a longer one the run goes on without that database, lists what it skipped as unread, and uses it again for pairs begun after the wait ends. A wait isn't remembered from one run to the next, and isn't seen if its answer has a gzip body that can't be unpacked, since the HTTP client then drops the headers.
 
@@ -93,21 +93,21 @@ Three jobs are only tested, whichever rule they serve:
 | 1 | An alloy is measured against the lowest pure metals of its own method. It's set aside only if one of those is missing. | Telling which entries are pure metals. |
 | 2 | Two formulas count as one composition exactly when their ratios are the same. Each measured composition has one verdict, from its lowest entry. | Counting a formula's atoms, and which entry wins a tie. |
 | 3 | An alloy is called stable exactly when no mixture of the measured alloys and the pure metals has the same atoms and less energy. | That the pure metals are plotted at zero. |
-| 4 | Any other alloy separates into two stable alloys or pure metals, one on each side of it. Its distance is its height above the line between them, and no measured alloy is below that line. | That they're the nearest two, if more are in line. |
-| 4 | The two products' shares add up to 100%, and give back the alloy's proportion as nearly as tenths of a percent can. | |
+| 3 | Any other alloy separates into two stable alloys or pure metals, one on each side of it. Its distance is its height above the line between them, and no measured alloy is below that line. | That they're the nearest two, if more are in line. |
+| 3 | The two products' shares add up to 100%, and give back the alloy's proportion as nearly as tenths of a percent can. | |
 | 5 | A listing has a gap if a page fails or isn't reached, an entry is unreadable, or the count of entries isn't the database's total. If it has none, no entry that came was dropped. | Counting the entries, and the other causes of a gap. That a sound listing has no gap, and that no entry is made up. |
 | 5 | A pair is provisional exactly when either listing has a gap. Its heading and all its verdicts then say so. A run that reports exits with 1 if any pair is provisional, and otherwise with 0. | Exit code 2. |
-| 6 | Methods are said to disagree exactly when one's own line gives another verdict, or their best formation energies are more than the tolerance apart. Each method that measured the alloy then has a row with its own verdict. | |
-| 7 | A listing with no gap was read twice if it has several pages, and both readings had no gap and were found to match. The entries that are used all come from one reading. | Comparing the readings, using the first, that two readings catch any one change, and that a cache makes no difference. |
-| 8 | If any entries weren't measured, the heading says how many. | That each is listed under the tables. |
-| 9 | Nothing about waits is proved. | That no request comes during a wait, how long a wait lasts, that a short one costs no page, and that a database is used again after a long one. |
-| 10 | The shortlist has just the alloys that are within the platinum limits, and at most MEV above some method's own line. The limits go by % Pt to the nearest tenth. | The ranking. |
-| 11 | Whatever the limits, a listed alloy keeps the findings of its pair's report, with each method that measured it once. Its verdict says "(provisional)" exactly when its pair is. | That each method is written out. |
-| 12 | The shortlist's heading counts the unmeasured entries of the pairs that reach it, and says "(provisional)" if any of them is. Each of them that's incomplete is named at the end, in both the text and the CSV. | The lines there that say what couldn't be read. |
-| 13 | With `--vote-by-name`, each name that measured an alloy has one vote on it, and no other name has any. Without it, each of those methods has one. | The ranking that the votes give. |
-| 14 | A name's vote is against an alloy exactly when a method of that name puts it more than MEV above its own line. | |
-| 15 | If no name is in both databases, `--vote-by-name` lists the same alloys, with the same support. | That the ranking and the output are then the same. |
-| 16 | A pair is provisional unless every entry that came for it was read as a formula of its two metals. | That a formula with a third element is never read as one, and naming that element. |
+| 4 | Methods are said to disagree exactly when one's own line gives another verdict, or their best formation energies are more than the tolerance apart. Each method that measured the alloy then has a row with its own verdict. | |
+| 6 | A listing with no gap was read twice if it has several pages, and both readings had no gap and were found to match. The entries that are used all come from one reading. | Comparing the readings, using the first, that two readings catch any one change, and that a cache makes no difference. |
+| 7 | If any entries weren't measured, the heading says how many. | That each is listed under the tables. |
+| 8 | Nothing about waits is proved. | That no request comes during a wait, how long a wait lasts, that a short one costs no page, and that a database is used again after a long one. |
+| 9 | The shortlist has just the alloys that are within the platinum limits, and at most MEV above some method's own line. The limits go by % Pt to the nearest tenth. | The ranking. |
+| 10 | Whatever the limits, a listed alloy keeps the findings of its pair's report, with each method that measured it once. Its verdict says "(provisional)" exactly when its pair is. | That each method is written out. |
+| 7 | The shortlist's heading counts the unmeasured entries of the pairs that reach it, and says "(provisional)" if any of them is. Each of them that's incomplete is named at the end, in both the text and the CSV. | The lines there that say what couldn't be read. |
+| 11 | With `--vote-by-name`, each name that measured an alloy has one vote on it, and no other name has any. Without it, each of those methods has one. | The ranking that the votes give. |
+| 11 | A name's vote is against an alloy exactly when a method of that name puts it more than MEV above its own line. | |
+| 11 | If no name is in both databases, `--vote-by-name` lists the same alloys, with the same support. | That the ranking and the output are then the same. |
+| 5 | A pair is provisional unless every entry that came for it was read as a formula of its two metals. | That a formula with a third element is never read as one, and naming that element. |
 
 The proofs are about runs that finish, and don't rule out a crash. That the hull's points are in order is checked on every call, and arithmetic that overflowed would stop the program.
 

@@ -1,6 +1,7 @@
 const good = `{"id": "b-1", "formula": "Al2Pt6", "method": "PBE", "energy": -49.25}`
 
-fn listing_of(entries: [Str]) -> Listing {
+// A listing that has had only its page 4, whose entries are these JSON values.
+fn listing_from_json(entries: [Str]) -> Listing {
   var listing = Listing.new(:b, "Al")
   listing.add_page(
     4,
@@ -10,7 +11,7 @@ fn listing_of(entries: [Str]) -> Listing {
 }
 
 test "an entry keeps its cell, and its method names its database" {
-  listing = listing_of([good])
+  listing = listing_from_json([good])
   cell = formula.Formula { platinum: 6, partner: 2 }
   expected = Entry.new("b-1", Method { database: :b, name: "PBE" }, cell, -49_250_000_000)
   expect listing.entries == [expected] and listing.gaps.is_empty()
@@ -27,34 +28,34 @@ test "a bad entry is a gap, and the rest of its page is kept" {
     good.replace("PBE", " "),
     good.replace(`"method"`, `"functional"`),
   )
-  listing = listing_of([bad, good])
+  listing = listing_from_json([bad, good])
   expect listing.entries.size == 1 and listing.received() == 2
   expect listing.gaps is [gap] and gap.starts_with("page 4, entry 1: ")
 }
 
 test "an entry with a third element is a gap that names it, whatever its other fields" {
   (from, to) = each(("b-1", "b-2"), ("-49.25", "null"), (`"energy"`, `"other"`), ("PBE", " "))
-  listing = listing_of([good.replace("Al2Pt6", "AlNiPt2").replace(from, to), good])
+  listing = listing_from_json([good.replace("Al2Pt6", "AlNiPt2").replace(from, to), good])
   expect listing.entries.size == 1 and listing.received() == 2
   expect listing.gaps == ["page 4, entry 1: the formula has another element, Ni"]
 }
 
 test "a repeat counts once, but one id may have several methods" {
   stamped = good.replace(`"id"`, `"served_at": 5, "id"`)
-  listing = listing_of([good, stamped, good.replace("PBE", "SCAN")])
+  listing = listing_from_json([good, stamped, good.replace("PBE", "SCAN")])
   expect listing.entries.map(entry => entry.method.name) == ["PBE", "SCAN"]
   expect listing.received() == 2
 }
 
 test "an entry that differs in any field that matters isn't a repeat" {
   (from, to) = each(("b-1", "b-2"), ("Al2Pt6", "AlPt3"), ("PBE", "pbe"), ("-49.25", "-49.5"))
-  listing = listing_of([good, good.replace(from, to)])
+  listing = listing_from_json([good, good.replace(from, to)])
   expect listing.entries.size == 2 and listing.received() == 2 and listing.gaps.is_empty()
 }
 
 test "an unreadable entry that's repeated counts once, and is still a gap" {
   bad = each("null", good.replace("Al2Pt6", "Pt?"))
-  listing = listing_of([bad, bad])
+  listing = listing_from_json([bad, bad])
   expect listing.received() == 1 and listing.gaps[0].starts_with("page 4, entry 1: ")
 }
 

@@ -4,8 +4,8 @@ import server/scenarios {
   CommandResult, FakeResponse, PeerRequest, Peers, peer_address, run_command, set_peer,
 }
 import ./samples {
-  Record, Row, listing_of, page_holding, page_json, records_of, rows_a, rows_b, vanadium_a,
-  vanadium_b,
+  Record, Row, aluminium_a, aluminium_b, one_alloy, page_holding, page_json, pure_metals,
+  records_of, survey_of, vanadium_a, vanadium_b,
 }
 
 with scenarios
@@ -51,7 +51,7 @@ Databases is Peers {
 
     rows: List<Row> = match pair {
       "Pt,Si" => if request.peer == "a" { silicon_rows } else { [] }
-      "Pt,Al" => if request.peer == "a" { rows_a } else { rows_b }
+      "Pt,Al" => if request.peer == "a" { aluminium_a } else { aluminium_b }
       "Pt,Ni" => nickel_rows
       "Pt,Co" => if request.peer == "a" { [] } else { damaged_cobalt_rows }
       else => []
@@ -69,9 +69,7 @@ fn with_databases(scene: fn()) {
 }
 
 // report.tests has this text written out.
-fn aluminium_report() -> Text {
-  report.text(survey.combine("Al", listing_of(:a, rows_a), listing_of(:b, rows_b), 25_000_000))
-}
+fn aluminium_report() -> Text { report.text(survey_of("Al", aluminium_a, aluminium_b)) }
 
 fn is_all_provisional(output: Str) -> Bool {
   findings = output.lines().filter(line => line.starts_with("Pt-") or line.contains("stable"))
@@ -221,14 +219,14 @@ fn heading_of(output: Str) -> Str { output.cut('\n').0 }
 fn gaps_of(output: Str) -> List<Str> { (output.cut_text("Couldn't be read:\n").1 else "").lines() }
 
 // Only PtAl is stable.
-const six_entries: List<Record> = records_of([
-  ("PBE", "Pt", -6.0),
-  ("PBE", "Al", -4.0),
-  ("PBE", "PtAl3", -18.4),
-  ("PBE", "Pt3Al", -23.2),
-  ("PBE", "PtAl", -12.0),
-  ("PBE", "PtAl2", -14.3),
-])
+const six_entries: List<Record> = records_of(
+  pure_metals("Al") + [
+    ("PBE", "PtAl3", -18.4),
+    ("PBE", "Pt3Al", -23.2),
+    ("PBE", "PtAl", -12.0),
+    ("PBE", "PtAl2", -14.3),
+  ]
+)
 
 test "swapping an entry between pages makes the pair provisional" with Peers = Scripted {} {
   added = Record { id: "e7", formula: "PtAl5", energy: -26.3 }
@@ -274,7 +272,7 @@ test "a listing with a gap isn't read again" with Peers = Scripted {} {
 }
 
 test "the heading says that an entry wasn't measured" with Peers = Scripted {} {
-  a = records_of([("PBE", "Pt", -6.0), ("PBE", "Al", -4.0), ("PBE", "Pt3Al", -21.8)])
+  a = records_of(pure_metals("Al") + [("PBE", "Pt3Al", -21.8)])
   b = records_of([("SCAN", "Pt", -51.0), ("SCAN", "PtAl", -60.5)])
   with_databases(() => {
     Peers.script("a", pages_of(a, 4))
@@ -348,7 +346,7 @@ Struggling is Peers {
 
     metal = request.query.get("elements")?.strip_prefix("Pt,") else panic("no pair was named")
     number = request.query.get("page")?.to_int() else panic("no page was named")
-    var rows: List<Row> = [("PBE", "Pt", -6.0), ("PBE", metal, -4.0)]
+    var rows = pure_metals(metal)
     for count in 1..=@page_count - 2 {
       rows.push(("PBE", "Pt{count}{metal}", -6.0 * F64(count) - 5))
     }
@@ -405,14 +403,10 @@ fn asking_to_wait(seconds: Int, status: Int = 429) -> FakeResponse {
   FakeResponse { status, headers: [("retry-after", "{seconds}")] }
 }
 
-fn one_alloy(metal: Str) -> List<Record> {
-  records_of([("PBE", "Pt", -6.0), ("PBE", metal, -4.0), ("PBE", "Pt{metal}", -12.0)])
-}
-
 test "a database that asks for a long wait is left alone" with Peers = Scripted {} {
   with_databases(() => {
     Peers.script("a", [asking_to_wait(120)])
-    Peers.script("b", pages_of(one_alloy("Al"), 4) + pages_of(one_alloy("V"), 4))
+    Peers.script("b", sound_pages(["Al", "V"]))
     started = Clock.now()
     run = run_command("Al V")
     expect Peers.asked_of("a") == "Pt,Al 1"
@@ -454,7 +448,7 @@ test "a short wait holds for the next metal, but not for the exit" with Peers = 
 }
 
 test "a wait isn't taken from the next try's 30 seconds" with Peers = Scripted {} {
-  slow = FakeResponse { ..pages_of(one_alloy("Al"), 4)[0], delay_ms: 29_000 }
+  slow = FakeResponse { ..sound_pages(["Al"])[0], delay_ms: 29_000 }
   with_databases(() => {
     Peers.script("a", [asking_to_wait(96), asking_to_wait(96), slow])
     expect run_command("Al").exit_code == 0
@@ -465,7 +459,7 @@ test "a database is used again for pairs begun after its long wait" with Peers =
   (busy, other) = each(("a", "b"), ("b", "a"))
   slow = FakeResponse { body: page_json([], 1, 1), delay_ms: 29_000 }
   with_databases(() => {
-    Peers.script(busy, [asking_to_wait(100)] + pages_of(one_alloy("Fe"), 4))
+    Peers.script(busy, [asking_to_wait(100)] + sound_pages(["Fe"]))
     Peers.script(other, List.filled(5, slow))
     run = run_command("Al V Ni Co Fe")
     expect Peers.asked_of(busy) == "Pt,Al 1; Pt,Fe 1"
@@ -507,8 +501,8 @@ test "no database is asked for anything while it wants to be left alone" (
 // Listings are named as in "a Pt,V". One that's none is a 404, and any other pair's is empty.
 shared type Stocked {
   listings: Map<Text, List<Record>?> = Map.of_pairs([
-    ("a Pt,Al", records_of(rows_a)),
-    ("b Pt,Al", records_of(rows_b)),
+    ("a Pt,Al", records_of(aluminium_a)),
+    ("b Pt,Al", records_of(aluminium_b)),
     ("a Pt,V", records_of(vanadium_a)),
     ("b Pt,V", records_of(vanadium_b)),
     ("a Pt,Cr", records_of(chromium_a)),
@@ -918,14 +912,14 @@ Cached is Peers {
 
 // Only PtAl is stable, before and after e3 is withdrawn and e7 is added.
 fn swapping_e3(answers_before_change: Int) -> Origin {
-  earlier = records_of([
-    ("PBE", "Pt", -6.0),
-    ("PBE", "Al", -4.0),
-    ("PBE", "PtAl3", -18.4),
-    ("PBE", "PtAl", -12.0),
-    ("PBE", "Pt3Al", -23.0),
-    ("PBE", "Pt2Al", -17.0),
-  ])
+  earlier = records_of(
+    pure_metals("Al") + [
+      ("PBE", "PtAl3", -18.4),
+      ("PBE", "PtAl", -12.0),
+      ("PBE", "Pt3Al", -23.0),
+      ("PBE", "Pt2Al", -17.0),
+    ]
+  )
   added = Record { id: "e7", formula: "PtAl2", energy: -14.3 }
   Origin {
     earlier,
@@ -958,9 +952,9 @@ type UpToSix = Int where 1 <= it <= 6
 type FewAlloys = List<(UpToSix, i8)> where it.size <= 4
 
 // Each alloy is given by its atoms of platinum and its energy.
-fn with_pure_metals(alloys: FewAlloys) -> List<Record> {
+fn drawn_records(alloys: FewAlloys) -> List<Record> {
   rows: List<Row> = alloys.map(((atoms, energy)) => ("PBE", "Pt{atoms}Al", F64(energy)))
-  records_of([("PBE", "Pt", -6.0), ("PBE", "Al", -4.0)] + rows)
+  records_of(pure_metals("Al") + rows)
 }
 
 test "behind any cache that obeys HTTP, a run ends as it would without one" (
@@ -973,8 +967,8 @@ test "behind any cache that obeys HTTP, a run ends as it would without one" (
   page_size: UpToSix,
 ) with Peers = Cached {} {
   origin = Origin {
-    earlier: with_pure_metals(earlier),
-    later: with_pure_metals(later),
+    earlier: drawn_records(earlier),
+    later: drawn_records(later),
     answers_before_change,
     page_size,
   }
@@ -984,7 +978,7 @@ test "behind any cache that obeys HTTP, a run ends as it would without one" (
     direct = run_command("Al")
 
     Peers.begin(origin, cache)
-    for number in held_pages { Peers.hold(number, with_pure_metals(outdated)) }
+    for number in held_pages { Peers.hold(number, drawn_records(outdated)) }
     expect run_command("Al") == direct
   })
 }
@@ -1016,8 +1010,8 @@ test "an entry with a third element is unreadable, whatever its energy" with Pee
 
 test "a shortlist doesn't look complete after a page for another metal" with Peers = Stocked {} {
   with_databases(() => {
-    Peers.stock("a Pt,Ni", one_alloy("Al"))
-    Peers.stock("b Pt,Ni", one_alloy("Ni"))
+    Peers.stock("a Pt,Ni", records_of(one_alloy("Al")))
+    Peers.stock("b Pt,Ni", records_of(one_alloy("Ni")))
     run = run_command("--shortlist 25 Ni")
     expect heading_of(run.stdout) == "Shortlist: 1 alloy (provisional)" and run.exit_code == 1
     expect supports(run.stdout) == ["PtNi 1 of 1"]
@@ -1032,7 +1026,7 @@ test "a shortlist doesn't look complete after a page for another metal" with Pee
 }
 
 fn sound_pages(metals: [Str]) -> List<FakeResponse> {
-  metals.flat_map(metal => pages_of(one_alloy(metal), 4))
+  metals.flat_map(metal => pages_of(records_of(one_alloy(metal)), 4))
 }
 
 fn Scripted.times_of(self, peer: Str) -> List<Moment> {
@@ -1214,20 +1208,16 @@ fn differences() -> List<Text> {
   })
 }
 
-fn with_ptal_at(energy: F64) -> List<Record> {
-  records_of([("PBE", "Pt", -6.0), ("PBE", "Al", -4.0), ("PBE", "PtAl", energy)])
-}
-
 test "a difference that's too small to show isn't given as 0.0" with Peers = Stocked {} {
-  thirds = records_of([("PBE", "Pt3", -19.0), ("PBE", "Al3", -13.0), ("PBE", "Pt3Al3", -32.6)])
+  thirds: List<Row> = [("PBE", "Pt3", -19.0), ("PBE", "Al3", -13.0), ("PBE", "Pt3Al3", -32.6)]
   (a, b, figure) = each(
-    (one_alloy("Al"), with_ptal_at(-12.00008), "<0.1"),
-    (thirds, with_ptal_at(-10.2), "<0.1"),
-    (one_alloy("Al"), with_ptal_at(-12.0002), "0.1"),
+    (one_alloy("Al"), one_alloy("Al", -12.00008), "<0.1"),
+    (thirds, one_alloy("Al", -10.2), "<0.1"),
+    (one_alloy("Al"), one_alloy("Al", -12.0002), "0.1"),
   )
   with_databases(() => {
-    Peers.stock("a Pt,Al", a)
-    Peers.stock("b Pt,Al", b)
+    Peers.stock("a Pt,Al", records_of(a))
+    Peers.stock("b Pt,Al", records_of(b))
     expect differences() == List<Text>.filled(5, figure)
   })
 }
@@ -1240,8 +1230,8 @@ test "a difference of any size is given truly, and never as zero" (
 ) with Peers = Stocked {} {
   nanoelectronvolts = digits * 10.pow(magnitude - 1)
   with_databases(() => {
-    Peers.stock("a Pt,Al", one_alloy("Al"))
-    Peers.stock("b Pt,Al", with_ptal_at(-12.0 - F64(2 * nanoelectronvolts) / 1e9))
+    Peers.stock("a Pt,Al", records_of(one_alloy("Al")))
+    Peers.stock("b Pt,Al", records_of(one_alloy("Al", -12.0 - F64(2 * nanoelectronvolts) / 1e9)))
     figures = differences()
     expect figures == List.filled(5, figures[0])
     if nanoelectronvolts <= 50_000 {

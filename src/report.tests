@@ -1,13 +1,9 @@
-import ./samples { Row, listing_of, rows_a, rows_b }
+import ./samples { Row, aluminium_a, aluminium_b, listing_of, one_alloy, pure_metals, survey_of }
 
-const pure_metals: List<Row> = [("PBE", "Pt", -6.0), ("PBE", "Al", -4.0)]
-
-fn report_of(a: [Row], b: [Row] = []) -> Text {
-  text(survey.combine("Al", listing_of(:a, a), listing_of(:b, b), 25_000_000))
-}
+fn report_of(a: [Row], b: [Row] = []) -> Text { text(survey_of("Al", a, b)) }
 
 test "the sample's report" {
-  expect report_of(rows_a, rows_b) == """
+  expect report_of(aluminium_a, aluminium_b) == """
     Pt-Al: stable at Pt3Al, PtAl; 1 entry not measured
 
     Alloy  % Pt  Formation  Above line  Verdict   Separates into            Lowest entry
@@ -32,7 +28,7 @@ test "the sample's report" {
 
 test "having no alloys isn't reported as having no stable ones" {
   expect report_of([]) == "Pt-Al: no alloy could be measured\n"
-  expect report_of(pure_metals) == "Pt-Al: no alloy could be measured\n"
+  expect report_of(pure_metals("Al")) == "Pt-Al: no alloy could be measured\n"
 }
 
 test "the heading counts the rows that are listed as not measured" {
@@ -43,20 +39,20 @@ test "the heading counts the rows that are listed as not measured" {
 }
 
 test "an alloy that's barely unstable isn't shown as on the line" {
-  written = report_of(pure_metals + [("PBE", "PtAl", -9.999999)])
+  written = report_of(one_alloy("Al", -9.999999))
   expect written.starts_with("Pt-Al: only the pure metals are stable\n")
   expect written.contains(" <0.1  unstable  50.0% Pt + 50.0% Al")
 }
 
 test "after a gap, every line with a verdict is marked" {
-  written = report_of(rows_a, rows_b + [("SCAN", "Pt?", -1.0)])
+  written = report_of(aluminium_a, aluminium_b + [("SCAN", "Pt?", -1.0)])
   findings = written.lines().filter(line => line.contains("stable"))
   expect findings.size == 9 and findings.all(line => line.contains("(provisional)"))
   expect written.contains("Couldn't be read:\ndatabase B, page 1, entry 7: the formula isn't")
 }
 
 test "methods that differ in both verdict and energy have both energies shown" {
-  written = report_of(pure_metals + [("PBE", "PtAl", -11.0)], pure_metals + [("PBE", "PtAl", -9.0)])
+  written = report_of(one_alloy("Al", -11.0), one_alloy("Al", -9.0))
   expect written.ends_with("""
     PtAl   verdict        -500.0         0.0  stable    A/PBE e3
     PtAl   verdict         500.0       500.0  unstable  B/PBE e3
@@ -73,7 +69,7 @@ test "a gap's reason can't add a line or an escape" {
 }
 
 test "a database's text can't add a line or an escape" {
-  plain = rows_a + [("HSE", "PtAl", -1.0)]
+  plain = aluminium_a + [("HSE", "PtAl", -1.0)]
   hostile = report_of(plain.map(row => ("{row.0}\n\u{1b}[2J", row.1, row.2)))
   expect hostile.lines().size == report_of(plain).lines().size and not hostile.contains("\u{1b}")
 }

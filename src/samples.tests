@@ -34,12 +34,27 @@ pub fn listing_of(database: Database, rows: [Row], partner: Str = "Al") -> Listi
   listed
 }
 
-pub fn survey_of(partner: Str, a: [Row], b: [Row]) -> Survey {
+// It has the program's default tolerance.
+pub fn survey_of(partner: Str, a: [Row], b: [Row] = []) -> Survey {
   survey.combine(partner, listing_of(:a, a, partner), listing_of(:b, b, partner), 25_000_000)
 }
 
+// `energies` are those of an atom of platinum and an atom of its partner.
+pub fn pure_metals(
+  partner: Str,
+  method: Str = "PBE",
+  energies: (F64, F64) = (-6.0, -4.0),
+) -> List<Row> {
+  [(method, "Pt", energies.0), (method, partner, energies.1)]
+}
+
+// The pure metals and their half-and-half alloy, which is stable at up to -10 eV.
+pub fn one_alloy(partner: Str, energy: F64 = -12.0) -> List<Row> {
+  pure_metals(partner) + [("PBE", "Pt{partner}", energy)]
+}
+
 // These energies are made up. The formation energies, in meV per atom, were worked out by hand.
-pub const rows_a: List<Row> = [
+pub const aluminium_a: List<Row> = [
   ("PBE", "Pt", -6.0),
   ("PBE", "Al4", -16.0),
   ("PBE", "Pt3Al", -24.8),   // -700
@@ -48,7 +63,7 @@ pub const rows_a: List<Row> = [
   ("PBE", "PtAl3", -19.6),   // -400
 ]
 
-pub const rows_b: List<Row> = [
+pub const aluminium_b: List<Row> = [
   ("SCAN", "Pt", -50.0),
   ("SCAN", "Al", -7.0),
   ("SCAN", "Al2 Pt6", -319.52),  // -690

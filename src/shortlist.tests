@@ -1,5 +1,5 @@
 import ./formation { Database }
-import ./samples { Row, rows_a, rows_b, survey_of, vanadium_a, vanadium_b }
+import ./samples { Row, aluminium_a, aluminium_b, pure_metals, survey_of, vanadium_a, vanadium_b }
 
 fn Candidate.name(self) -> Text { @composition().name(@pair.partner) }
 
@@ -8,17 +8,15 @@ fn names(pairs: [Survey], criteria: Criteria) -> Text {
 }
 
 fn sample_pairs() -> List<Survey> {
-  [survey_of("V", vanadium_a, vanadium_b), survey_of("Al", rows_a, rows_b)]
+  [survey_of("V", vanadium_a, vanadium_b), survey_of("Al", aluminium_a, aluminium_b)]
 }
 
 // With its pure metals at zero, a method's raw energies are its formation energies.
-fn pure_metals(method: Str, partner: Str) -> List<Row> {
-  [(method, "Pt", 0.0), (method, partner, 0.0)]
-}
+const at_zero = (0.0, 0.0)
 
 fn one_method(partner: Str, alloys: [(Str, F64)]) -> Survey {
   rows: List<Row> = alloys.map(((formula, energy)) => ("PBE", formula, energy))
-  survey_of(partner, pure_metals("PBE", partner) + rows, [])
+  survey_of(partner, pure_metals(partner, "PBE", at_zero) + rows)
 }
 
 test "an alloy is listed up to exactly the distance, by a method's own line" {
@@ -65,7 +63,7 @@ test "the platinum limits go by the share as it's printed" {
 
 // A method that measured just one alloy, which is `distance` eV above its line.
 fn judging(method: Str, formula: Str, distance: F64) -> List<Row> {
-  pure_metals(method, "Al") + [(method, formula, distance)]
+  pure_metals("Al", method, at_zero) + [(method, formula, distance)]
 }
 
 fn support_by_name(a: [Row], b: [Row]) -> List<Text> {
@@ -122,7 +120,7 @@ data Sample {
 }
 
 fn rows_of(samples: [Sample], metal: Metal, database: Database) -> List<Row> {
-  var rows = pure_metals("PBE", metal.symbol) + pure_metals("SCAN", metal.symbol)
+  var rows = pure_metals(metal.symbol, "PBE", at_zero) + pure_metals(metal.symbol, "SCAN", at_zero)
   for sample in samples {
     if sample.metal != metal or sample.source.database != database { continue }
     energy = F64(sample.per_atom * (sample.platinum + sample.partner))

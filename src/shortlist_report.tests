@@ -1,8 +1,10 @@
 import csv
-import ./samples { Row, listing_of, rows_a, rows_b, survey_of, vanadium_a, vanadium_b }
+import ./samples {
+  Row, aluminium_a, aluminium_b, listing_of, one_alloy, pure_metals, survey_of, vanadium_a,
+  vanadium_b,
+}
 
 const within_25 = Criteria { max_distance: 25_000_000 }
-const pure_metals: List<Row> = [("PBE", "Pt", -6.0), ("PBE", "Al", -4.0)]
 
 test "a shortlist of complete pairs has no notes" {
   expect text([survey_of("V", [], vanadium_b)], within_25) == """
@@ -16,13 +18,12 @@ test "a shortlist of complete pairs has no notes" {
 }
 
 test "a pair whose alloys are all far from the line isn't incomplete" {
-  expect text([survey_of("Al", pure_metals + [("PBE", "PtAl", -9.0)], [])], within_25)
-    == "Shortlist: no alloys\n"
+  expect text([survey_of("Al", one_alloy("Al", -9.0))], within_25) == "Shortlist: no alloys\n"
 }
 
 test "the heading counts the unmeasured entries of all pairs" {
   vanadium = survey_of("V", vanadium_a + List.filled(999, ("HSE", "PtV", -1.0)), vanadium_b)
-  written = text([vanadium, survey_of("Al", rows_a, rows_b)], within_25)
+  written = text([vanadium, survey_of("Al", aluminium_a, aluminium_b)], within_25)
   expect written.starts_with("Shortlist: 6 alloys; 1000 entries not measured\n")
   expect written.ends_with("""
     Incomplete:
@@ -35,13 +36,9 @@ test "the heading counts the unmeasured entries of all pairs" {
 test "methods come in the order of the disagreements table, whatever the limits leave out" {
   pair = survey_of(
     "Al",
-    pure_metals + [
-      ("SCAN", "Pt", -6.0),
-      ("SCAN", "Al", -4.0),
-      ("SCAN", "PtAl3", -18.0),
-      ("PBE", "PtAl", -11.0),
-      ("SCAN", "PtAl", -9.0),
-    ],
+    pure_metals("Al")
+      + pure_metals("Al", "SCAN")
+      + [("SCAN", "PtAl3", -18.0), ("PBE", "PtAl", -11.0), ("SCAN", "PtAl", -9.0)],
     [],
   )
   expect report.text(pair).contains("A/SCAN e7\nPtAl   verdict        -500.0")
@@ -53,9 +50,7 @@ test "methods come in the order of the disagreements table, whatever the limits 
 }
 
 // By itself, A finds PtAl just above the line.
-fn barely_unstable() -> Survey {
-  survey_of("Al", pure_metals + [("PBE", "PtAl", -9.999999)], [])
-}
+fn barely_unstable() -> Survey { survey_of("Al", one_alloy("Al", -9.999999)) }
 
 test "a listed alloy that's barely unstable isn't shown as on the line" {
   expect text([barely_unstable()], within_25).lines()[3]
@@ -64,7 +59,7 @@ test "a listed alloy that's barely unstable isn't shown as on the line" {
 
 // Every method's name and a gap's reason end in `suffix`.
 fn pair_with(suffix: Str) -> Survey {
-  var listed = listing_of(:a, rows_a.map(row => (row.0 + suffix, row.1, row.2)))
+  var listed = listing_of(:a, aluminium_a.map(row => (row.0 + suffix, row.1, row.2)))
   listed.add_gap("page 2: bad{suffix}")
   survey.combine("Al", listed, listing_of(:b, []), 0)
 }
@@ -97,7 +92,7 @@ test "CSV can give the widest distances" {
 }
 
 test "CSV notes an entry that wasn't measured" {
-  expect csv_rows([survey_of("Al", rows_a, rows_b)]).last()
+  expect csv_rows([survey_of("Al", aluminium_a, aluminium_b)]).last()
     == `,Al,,,,,,,,,,"Pt-Al: stable at Pt3Al, PtAl; 1 entry not measured"`
 }
 

@@ -1,22 +1,18 @@
-import ./samples { Row, listing_of, rows_a, rows_b }
-
-fn survey_of(a: [Row], b: [Row]) -> Survey {
-  combine("Al", listing_of(:a, a), listing_of(:b, b), 25_000_000)
-}
+import ./samples { Row, aluminium_a, aluminium_b, pure_metals, survey_of }
 
 test "a method with far lower raw energies doesn't take over the line" {
-  found = survey_of(rows_a, rows_b)
+  found = survey_of("Al", aluminium_a, aluminium_b)
   expect found.verdicts.map(verdict => verdict.is_stable()) == [true, false, true, false]
   expect found.verdicts.all(verdict => verdict.lowest.method.name == "PBE")
 }
 
 test "an alloy with no pure metals is set aside, and doesn't make the verdicts provisional" {
-  found = survey_of(rows_a, rows_b)
+  found = survey_of("Al", aluminium_a, aluminium_b)
   expect found.unmeasured.map(entry => entry.method.name) == ["HSE"] and not found.is_provisional()
 }
 
 test "each method's own verdict is kept, even where they agree" {
-  found = survey_of(rows_a, rows_b)
+  found = survey_of("Al", aluminium_a, aluminium_b)
   expect found.comparisons.map(comparison => comparison.combined) == found.verdicts
   expect found.comparisons.map(comparison => (comparison.by_method.size, comparison.is_disputed))
     == [(2, false), (2, true), (2, true), (1, false)]
@@ -49,19 +45,14 @@ test "where a method puts its zero of energy changes no finding" (
   zero_a: (i16, i16),
   zero_b: (i16, i16),
 ) {
-  expect survey_of(rows_of(a, zero_a), rows_of(b, zero_b))
-    == survey_of(rows_of(a, (0, 0)), rows_of(b, (0, 0)))
+  expect survey_of("Al", rows_of(a, zero_a), rows_of(b, zero_b))
+    == survey_of("Al", rows_of(a, (0, 0)), rows_of(b, (0, 0)))
 }
 
 test "the first entry wins a tie, with database A before B" {
-  rows: List<Row> = [
-    ("PBE", "Pt", -6.0),
-    ("PBE", "Al", -4.0),
-    ("PBE", "Pt2Al2", -22.0),
-    ("PBE", "PtAl", -11.0),
-    ("PBE", "Pt3Al3", -33.0),
-  ]
-  expect survey_of(rows, rows).verdicts is [verdict]
+  rows =
+    pure_metals("Al") + [("PBE", "Pt2Al2", -22.0), ("PBE", "PtAl", -11.0), ("PBE", "Pt3Al3", -33.0)]
+  expect survey_of("Al", rows, rows).verdicts is [verdict]
     and verdict.lowest.id == "e3"
     and verdict.lowest.method.database == :a
 }

@@ -13,7 +13,9 @@ import urllib.parse
 from fractions import Fraction
 
 PAGE_SIZE = 50
-listings = {}  # By database and metal, rows of (method, platinum atoms, its atoms, energy in meV).
+
+# By database and metal, rows of (method, platinum atoms, partner atoms, energy in meV).
+listings = {}
 
 
 class Databases(http.server.BaseHTTPRequestHandler):
@@ -37,8 +39,9 @@ class Databases(http.server.BaseHTTPRequestHandler):
         pass
 
 
-def formula(pt, al, metal):
-    return "".join(f"{symbol}{n if n > 1 else ''}" for symbol, n in [("Pt", pt), (metal, al)] if n)
+def formula(pt, partner, metal):
+    terms = [("Pt", pt), (metal, partner)]
+    return "".join(f"{symbol}{n if n > 1 else ''}" for symbol, n in terms if n)
 
 
 def name(share, metal="Al"):
@@ -62,22 +65,27 @@ def run(a, b):
 
 
 def random_rows(rng, method):
-    zero_pt, zero_al = rng.randrange(-60_000, 0), rng.randrange(-9_000, 0)
+    zero_pt, zero_partner = rng.randrange(-60_000, 0), rng.randrange(-9_000, 0)
     cells = [(1, 0), (3, 0), (0, 2), (0, 7)]
     cells += [(rng.randint(1, 6), rng.randint(1, 6)) for _ in range(25)]
-    return [
-        (method, pt, al, pt * zero_pt + al * zero_al - 900 * pt * al // (pt + al) + rng.randrange(300))
-        for pt, al in cells
-    ]
+
+    def energy(pt, partner):
+        binding = 900 * pt * partner // (pt + partner)
+        return pt * zero_pt + partner * zero_partner - binding + rng.randrange(300)
+
+    return [(method, pt, partner, energy(pt, partner)) for pt, partner in cells]
 
 
 def formation_energies(rows):
-    """Returns one method's (aluminium share, energy per atom) points."""
-    pure_pt = min(Fraction(energy, pt) for _, pt, al, energy in rows if al == 0)
-    pure_al = min(Fraction(energy, al) for _, pt, al, energy in rows if pt == 0)
+    """Returns one method's (partner's share, energy per atom) points."""
+    pure_pt = min(Fraction(energy, pt) for _, pt, partner, energy in rows if partner == 0)
+    pure_partner = min(Fraction(energy, partner) for _, pt, partner, energy in rows if pt == 0)
     return [
-        (Fraction(al, pt + al), (energy - pt * pure_pt - al * pure_al) / (pt + al))
-        for _, pt, al, energy in rows
+        (
+            Fraction(partner, pt + partner),
+            (energy - pt * pure_pt - partner * pure_partner) / (pt + partner),
+        )
+        for _, pt, partner, energy in rows
     ]
 
 
@@ -194,9 +202,9 @@ def check_many_names(count):
     """Both databases have every name. B is against PtAl by each odd one, and A is never against."""
     for database in "ab":
         listings[database, "Al"] = [
-            (f"m{i}", pt, al, 100 if pt and al and database == "b" and i % 2 else 0)
+            (f"m{i}", pt, partner, 100 if pt and partner and database == "b" and i % 2 else 0)
             for i in range(count)
-            for pt, al in [(1, 0), (0, 1), (1, 1)]
+            for pt, partner in [(1, 0), (0, 1), (1, 1)]
         ]
     row = output_of("--shortlist", "0", "--vote-by-name", "Al").splitlines()[3]
     assert row.split()[:6] == ["1", "PtAl", "50.0", str(count // 2), "of", str(count)]

@@ -7,6 +7,9 @@ import ./samples {
   Record, Row, aluminium_a, aluminium_b, one_alloy, page_holding, page_json, pure_metals,
   records_of, survey_of, vanadium_a, vanadium_b,
 }
+import ./tests/fakes {
+  AskedPage, Scripted, Stocked, asked_page, asking_to_wait, empty_listing, pages_of, sound_pages,
+}
 
 with scenarios
 
@@ -31,37 +34,7 @@ const silicon_rows: List<Row> = [
   ("LDA", "Pt3Si", -28.700000001),
 ]
 
-// `broken` names a page that always fails, as in "a Pt,Al 2".
-shared type Databases { broken: Text = "", delay_ms: Int = 0 }
-
-fn Databases.break_page(edit self, name: Str) { @broken = name }
-
-fn Databases.slow_down(edit self, delay_ms: Int) { @delay_ms = delay_ms }
-
-Databases is Peers {
-  fn respond(edit self, request: PeerRequest) -> FakeResponse {
-    expect request.route == ["GET", "entries"]
-    pair = request.query.get("elements") else panic("no pair was named")
-    number = request.query.get("page")?.to_int() else panic("no page was named")
-    if "{request.peer} {pair} {number}" == @broken { return FakeResponse { status: 503 } }
-
-    if pair == "Pt,Cu" {
-      return FakeResponse { status: 302, headers: [("location", "/entries?elements=Pt,W&page=1")] }
-    }
-
-    rows: List<Row> = match pair {
-      "Pt,Si" => if request.peer == "a" { silicon_rows } else { [] }
-      "Pt,Al" => if request.peer == "a" { aluminium_a } else { aluminium_b }
-      "Pt,Ni" => nickel_rows
-      "Pt,Co" => if request.peer == "a" { [] } else { damaged_cobalt_rows }
-      else => []
-    }
-
-    FakeResponse { body: page_json(rows, number, 2), delay_ms: @delay_ms }
-  }
-}
-
-with Peers = Databases {}
+with Peers = Stocked { page_size: 2 }
 
 fn with_databases(scene: fn()) {
   variables: [Str] = ["DATABASE_A_URL={peer_address("a")}", "DATABASE_B_URL={peer_address("b")}"]
@@ -98,6 +71,7 @@ test "the tolerance is in meV per atom" {
 
 test "the tolerance is 25 meV per atom unless it's given" {
   with_databases(() => {
+    Peers.stock("a Pt,Si", records_of(silicon_rows))
     disputed = run_command("Si").stdout.lines().filter(line => line.contains("energy, by 25.0"))
     expect disputed.size == 2 and disputed.all(line => line.starts_with("Pt3Si "))
   })
@@ -112,8 +86,10 @@ test "a page gets 30 seconds" {
 }
 
 test "a redirect isn't followed" {
+  redirect = FakeResponse { status: 302, headers: [("location", "/entries?elements=Pt,W&page=1")] }
   with_databases(() => {
-    run = run_command("Cu")
+    for peer in ["a", "b"] { Peers.replace_page("{peer} Pt,Al 1", redirect) }
+    run = run_command("Al")
     expect run.exit_code == 1 and is_all_provisional(run.stdout)
   })
 }
@@ -121,10 +97,11 @@ test "a redirect isn't followed" {
 test "any one unreadable page makes its own pair provisional, and no other" {
   page = "{each("a", "b")} Pt,Al {each(1, 2, 3)}"
   with_databases(() => {
+    for peer in ["a", "b"] { Peers.stock("{peer} Pt,Ni", records_of(nickel_rows)) }
     nickel = run_command("Ni").stdout
     expect nickel.starts_with("Pt-Ni: stable at PtNi\n")
 
-    Peers.break_page(page)
+    Peers.replace_page(page, FakeResponse { status: 503 })
     run = run_command("Al Ni")
     expect run.exit_code == 1
     expect run.stdout.strip_suffix(nickel) is some(aluminium) and is_all_provisional(aluminium)
@@ -134,6 +111,8 @@ test "any one unreadable page makes its own pair provisional, and no other" {
 test "an unreadable entry gives exit code 1, wherever its pair comes" {
   arguments = each("Co", "Co Al", "Al Co", "Ni Co Al")
   with_databases(() => {
+    for peer in ["a", "b"] { Peers.stock("{peer} Pt,Ni", records_of(nickel_rows)) }
+    Peers.stock("b Pt,Co", records_of(damaged_cobalt_rows))
     run = run_command(arguments)
     expect run.exit_code == 1 and run.stdout.contains("Pt-Co: stable at PtCo (provisional)\n")
     expect run.stdout.contains("database B, page 2, entry 2: the formula isn't")
@@ -177,39 +156,6 @@ test "both databases have to be named" {
   scenarios.run(main, autostart: false, settings: ["DATABASE_{named}_URL=http://a.example"], () => {
     expect run_command("Al")
       == CommandResult { exit_code: 2, stderr: "platinum: DATABASE_{missing}_URL isn't set\n" }
-  })
-}
-
-// Each database gives its replies in order, whatever it's asked, and then has empty listings.
-shared type Scripted {
-  replies: Map<Text, List<FakeResponse>> = Map(),
-  requests: List<PeerRequest> = [],
-}
-
-// Gives a database new replies, and forgets what it has been asked.
-fn Scripted.script(edit self, peer: Str, replies: [FakeResponse]) {
-  @replies[peer] = replies
-  @requests.retain(request => request.peer != peer)
-}
-
-// Returns what a database was asked for, as in "Pt,Al 1; Pt,Al 2".
-fn Scripted.asked_of(self, peer: Str) -> Text {
-  @requests.filter(request => request.peer == peer).map(page_name).join("; ")
-}
-
-fn page_name(request: PeerRequest) -> Text { request.query.values().join(" ") }
-
-Scripted is Peers {
-  fn respond(edit self, request: PeerRequest) -> FakeResponse {
-    earlier = @requests.count(other => other.peer == request.peer)
-    @requests.push(request)
-    @replies.get(request.peer)?.get(earlier) else FakeResponse { body: page_json([], 1, 1) }
-  }
-}
-
-fn pages_of(stored: [Record], page_size: Int) -> List<FakeResponse> {
-  List.filled_by(stored.size.ceil_div(page_size), i => {
-    FakeResponse { body: page_holding(stored, i + 1, page_size) }
   })
 }
 
@@ -305,7 +251,7 @@ test "a database that refuses every other request is read to the end" with Peers
 
     Peers.script("a", (pages + pages).flat_map(page => [FakeResponse { status: 429 }, page]))
     expect run_command("Al") == untroubled
-    expect Peers.requests.count(request => request.peer == "a") == 400
+    expect Peers.times_of("a").size == 400
   })
 }
 
@@ -344,8 +290,7 @@ Struggling is Peers {
       }
     }
 
-    metal = request.query.get("elements")?.strip_prefix("Pt,") else panic("no pair was named")
-    number = request.query.get("page")?.to_int() else panic("no page was named")
+    AskedPage { metal, number } = asked_page(request)
     var rows = pure_metals(metal)
     for count in 1..=@page_count - 2 {
       rows.push(("PBE", "Pt{count}{metal}", -6.0 * F64(count) - 5))
@@ -399,10 +344,6 @@ test "no page is lost that would come by its third try, however many retries cam
   })
 }
 
-fn asking_to_wait(seconds: Int, status: Int = 429) -> FakeResponse {
-  FakeResponse { status, headers: [("retry-after", "{seconds}")] }
-}
-
 test "a database that asks for a long wait is left alone" with Peers = Scripted {} {
   with_databases(() => {
     Peers.script("a", [asking_to_wait(120)])
@@ -426,7 +367,7 @@ test "a wait that's asked for at the third try holds for the next page" with Pee
     Peers.script("a", [pages[0], busy, busy, busy, pages[2]])
     run = run_command("Al")
     expect Peers.asked_of("a") == "Pt,Al 1; Pt,Al 2; Pt,Al 2; Pt,Al 2; Pt,Al 3"
-    times = Peers.requests.filter(request => request.peer == "a").map(request => request.at)
+    times = Peers.times_of("a")
     expect times[4] - times[3] >= 2s
     expect heading_of(run.stdout) == "Pt-Al: stable at PtAl (provisional)" and run.exit_code == 1
   })
@@ -457,7 +398,7 @@ test "a wait isn't taken from the next try's 30 seconds" with Peers = Scripted {
 
 test "a database is used again for pairs begun after its long wait" with Peers = Scripted {} {
   (busy, other) = each(("a", "b"), ("b", "a"))
-  slow = FakeResponse { body: page_json([], 1, 1), delay_ms: 29_000 }
+  slow = FakeResponse { ..empty_listing(), delay_ms: 29_000 }
   with_databases(() => {
     Peers.script(busy, [asking_to_wait(100)] + sound_pages(["Fe"]))
     Peers.script(other, List.filled(5, slow))
@@ -496,34 +437,6 @@ test "no database is asked for anything while it wants to be left alone" (
     expect metals.all(metal => run.stdout.contains("Pt-{metal}: stable at Pt{metal}"))
     expect not run.stdout.contains("database B")
   })
-}
-
-// Listings are named as in "a Pt,V". One that's none is a 404, and any other pair's is empty.
-shared type Stocked {
-  listings: Map<Text, List<Record>?> = Map.of_pairs([
-    ("a Pt,Al", records_of(aluminium_a)),
-    ("b Pt,Al", records_of(aluminium_b)),
-    ("a Pt,V", records_of(vanadium_a)),
-    ("b Pt,V", records_of(vanadium_b)),
-    ("a Pt,Cr", records_of(chromium_a)),
-    ("b Pt,Cr", chromium_b()),
-  ]),
-  request_count: Int = 0,
-}
-
-fn Stocked.stock(edit self, name: Str, take stored: List<Record>?) { @listings[name] = stored }
-
-Stocked is Peers {
-  fn respond(edit self, request: PeerRequest) -> FakeResponse {
-    @request_count += 1
-    pair = request.query.get("elements") else panic("no pair was named")
-    number = request.query.get("page")?.to_int() else panic("no page was named")
-    match @listings.get("{request.peer} {pair}") {
-      some(some(stored)) => FakeResponse { body: page_holding(stored, number, 4) }
-      some(none) => FakeResponse { status: 404 }
-      none => FakeResponse { body: page_json([], 1, 1) }
-    }
-  }
 }
 
 // Each ranked row, with one space between its cells.
@@ -585,7 +498,7 @@ const notes_after_404 = """
 
 test "a shortlist marks the verdicts of a provisional pair, and no others" with Peers = Stocked {} {
   with_databases(() => {
-    Peers.stock("a Pt,V", none)
+    Peers.replace_page("a Pt,V 1", FakeResponse { status: 404 })
     run = run_command("--shortlist 25 Al V")
     expect heading_of(run.stdout) == "Shortlist: 4 alloys; 1 entry not measured (provisional)"
     expect ranked_rows(run.stdout) == [
@@ -617,7 +530,7 @@ test "the widest platinum limits leave nothing out" with Peers = Stocked {} {
 
 test "a provisional pair marks the shortlist even if it has no row" with Peers = Stocked {} {
   with_databases(() => {
-    Peers.stock("a Pt,V", none)
+    Peers.replace_page("a Pt,V 1", FakeResponse { status: 404 })
     run = run_command("--shortlist 25 --min-pt 60 Al V")
     expect heading_of(run.stdout) == "Shortlist: 2 alloys; 1 entry not measured (provisional)"
     expect ranked_rows(run.stdout) == [
@@ -664,7 +577,7 @@ test "CSV ends with a row for each line about an incomplete pair" with Peers = S
 
     """
   with_databases(() => {
-    Peers.stock("a Pt,V", none)
+    Peers.replace_page("a Pt,V 1", FakeResponse { status: 404 })
     Peers.stock("b Pt,V", stored)
     expect run_command("--shortlist 25 --csv V Ni")
       == CommandResult { exit_code: 1, stdout: csv_header + rows }
@@ -736,6 +649,12 @@ fn chromium_b(pbe: Str = "PBE") -> List<Record> {
   ])
 }
 
+fn stocked_with_chromium() -> Stocked {
+  Stocked {
+    listings: Map.of_pairs([("a Pt,Cr", records_of(chromium_a)), ("b Pt,Cr", chromium_b())]),
+  }
+}
+
 // Each ranked row's alloy and support.
 fn supports(output: Str) -> List<Text> {
   ranked_rows(output).map(row => {
@@ -748,14 +667,14 @@ const chromium_by_method: List<Text> = [
   "PtCr 3 of 3", "PtCr3 2 of 2", "Pt3Cr 2 of 2", "PtCr2 2 of 3", "Pt2Cr 1 of 3",
 ]
 
-test "each method has a vote unless they vote by name" with Peers = Stocked {} {
+test "each method has a vote unless they vote by name" with Peers = stocked_with_chromium() {
   with_databases(() => {
     run = run_command("--shortlist 25 Cr")
     expect run.exit_code == 0 and supports(run.stdout) == chromium_by_method
   })
 }
 
-test "by name, PBE votes once though both databases have it" with Peers = Stocked {} {
+test "by name, PBE votes once though both databases have it" with Peers = stocked_with_chromium() {
   expected = """
     Shortlist: 5 alloys
 
@@ -773,7 +692,7 @@ test "by name, PBE votes once though both databases have it" with Peers = Stocke
   })
 }
 
-test "a name is for an alloy once all its methods are" with Peers = Stocked {} {
+test "a name is for an alloy once all its methods are" with Peers = stocked_with_chromium() {
   with_databases(() => {
     run = run_command("--shortlist 40 --vote-by-name Cr")
     expect run.exit_code == 0
@@ -782,7 +701,8 @@ test "a name is for an alloy once all its methods are" with Peers = Stocked {} {
   })
 }
 
-test "CSV is ranked by the names' votes, and has each method's own answer" with Peers = Stocked {} {
+test "CSV is ranked by the names' votes, and has each method's own answer"
+    with Peers = stocked_with_chromium() {
   last_rows = """
     5,Cr,PtCr2,33.3,0.000000,stable,verdict,A/PBE e6,-290.0,10.000000,yes,
     5,Cr,PtCr2,33.3,0.000000,stable,verdict,B/PBE e5,-250.0,40.000000,no,
@@ -802,7 +722,7 @@ test "CSV is ranked by the names' votes, and has each method's own answer" with 
   })
 }
 
-test "PBE and pbe have a vote each" with Peers = Stocked {} {
+test "PBE and pbe have a vote each" with Peers = stocked_with_chromium() {
   with_databases(() => {
     Peers.stock("b Pt,Cr", chromium_b("pbe"))
     run = run_command("--shortlist 25 --vote-by-name Cr")
@@ -811,7 +731,8 @@ test "PBE and pbe have a vote each" with Peers = Stocked {} {
   })
 }
 
-test "a method that couldn't measure an alloy has no say in its vote" with Peers = Stocked {} {
+test "a method that couldn't measure an alloy has no say in its vote"
+    with Peers = stocked_with_chromium() {
   with_databases(() => {
     Peers.stock("b Pt,Cr", chromium_b().filter(record => record.id != "e2"))
     run = run_command("--shortlist 25 --vote-by-name Cr")
@@ -822,7 +743,7 @@ test "a method that couldn't measure an alloy has no say in its vote" with Peers
   })
 }
 
-test "voting by name needs a shortlist" with Peers = Stocked {} {
+test "voting by name needs a shortlist" with Peers = stocked_with_chromium() {
   with_databases(() => {
     run = run_command("--vote-by-name Cr")
     expect run.exit_code == 2 and run.stdout == "" and Peers.request_count == 0
@@ -889,9 +810,9 @@ fn Cache.reuses(self, page: StoredPage, request: PeerRequest) -> Bool {
 
 Cached is Peers {
   fn respond(edit self, request: PeerRequest) -> FakeResponse {
-    if request.peer == "b" { return FakeResponse { body: page_json([], 1, 1) } }
+    if request.peer == "b" { return empty_listing() }
 
-    number = request.query.get("page")?.to_int() else panic("no page was named")
+    number = asked_page(request).number
     if @stored.get(number) is some(page) and @cache.reuses(page, request) {
       return FakeResponse {
         body: page.body,
@@ -1025,14 +946,6 @@ test "a shortlist doesn't look complete after a page for another metal" with Pee
   })
 }
 
-fn sound_pages(metals: [Str]) -> List<FakeResponse> {
-  metals.flat_map(metal => pages_of(records_of(one_alloy(metal)), 4))
-}
-
-fn Scripted.times_of(self, peer: Str) -> List<Moment> {
-  @requests.filter(request => request.peer == peer).map(request => request.at)
-}
-
 // The pairs whose headings are marked, as in "Pt-Al Pt-V".
 fn provisional_pairs(output: Str) -> Text {
   headings =
@@ -1162,7 +1075,7 @@ fn replies_with(sign: SignOfLife?) -> List<FakeResponse> {
   silence = List.filled(3, no_answer)
   match sign {
     none => silence
-    some(:page(n)) => silence[..n] + [FakeResponse { body: page_json([], 1, 1) }]
+    some(:page(n)) => silence[..n] + [empty_listing()]
     some(:refusal(n)) => silence[..n] + [FakeResponse { status: 404 }]
     some(:busy(n)) => silence[..n] + [FakeResponse { status: 503 }] + silence[n + 1..]
     some(:dropped(n)) => silence[..n] + [FakeResponse { status: 0 }] + silence[n + 1..]

@@ -3,13 +3,15 @@ import time
 import server/scenarios {
   CommandResult, FakeResponse, PeerRequest, Peers, peer_address, run_command, set_peer,
 }
+import ./report
 import ./samples {
   Record, Row, aluminium_a, aluminium_b, one_alloy, page_holding, page_json, pure_metals,
-  records_of, survey_of, vanadium_a, vanadium_b,
+  records_of, survey_of,
 }
 import ./tests/fakes {
   AskedPage, Scripted, Stocked, asked_page, asking_to_wait, empty_listing, pages_of, sound_pages,
 }
+import ./tests/output { gaps_of, heading_of, is_all_provisional, provisional_pairs }
 
 with scenarios
 
@@ -36,18 +38,13 @@ const silicon_rows: List<Row> = [
 
 with Peers = Stocked { page_size: 2 }
 
-fn with_databases(scene: fn()) {
+pub fn with_databases(scene: fn()) {
   variables: [Str] = ["DATABASE_A_URL={peer_address("a")}", "DATABASE_B_URL={peer_address("b")}"]
   scenarios.run(main, autostart: false, settings: variables, scene)
 }
 
 // report.tests has this text written out.
 fn aluminium_report() -> Text { report.text(survey_of("Al", aluminium_a, aluminium_b)) }
-
-fn is_all_provisional(output: Str) -> Bool {
-  findings = output.lines().filter(line => line.starts_with("Pt-") or line.contains("stable"))
-  findings.size > 0 and findings.all(line => line.contains("(provisional)"))
-}
 
 test "it reports on all the pages of both databases" {
   with_databases(() => {
@@ -158,11 +155,6 @@ test "both databases have to be named" {
       == CommandResult { exit_code: 2, stderr: "platinum: DATABASE_{missing}_URL isn't set\n" }
   })
 }
-
-fn heading_of(output: Str) -> Str { output.cut('\n').0 }
-
-// For the report of one pair.
-fn gaps_of(output: Str) -> List<Str> { (output.cut_text("Couldn't be read:\n").1 else "").lines() }
 
 // Only PtAl is stable.
 const six_entries: List<Record> = records_of(
@@ -439,169 +431,7 @@ test "no database is asked for anything while it wants to be left alone" (
   })
 }
 
-// Each ranked row, with one space between its cells.
-fn ranked_rows(output: Str) -> List<Text> {
-  output.lines().filter(line => line.starts_with(" ")).map(line => line.words().list().join(" "))
-}
-
-test "a shortlist ranks the alloys of all the metals, each once" with Peers = Stocked {} {
-  expected = """
-    Shortlist: 6 alloys; 1 entry not measured
-
-    Rank  Alloy  % Pt  Support  Above line  Verdict   Differs in        Each method
-       1  PtAl   50.0  2 of 2          0.0  stable    energy, by 40.0   A/PBE 0.0, B/SCAN 0.0
-       2  PtV    50.0  2 of 2          0.0  stable    energy, by 100.0  A/PBE 0.0, B/SCAN 0.0
-       3  Pt3Al  75.0  2 of 2          0.0  stable                      A/PBE 0.0, B/SCAN 0.0
-       4  Pt2Al  66.7  2 of 2         10.0  unstable  verdict           A/PBE 10.0, B/SCAN 0.0
-       5  PtV3   25.0  1 of 1         75.0  unstable                    A/PBE 25.0
-       6  Pt3V   75.0  1 of 2          0.0  stable    verdict           A/PBE 0.0, B/SCAN 50.0
-    Energies are in meV per atom, and percentages are of atoms.
-
-    Incomplete:
-    Pt-Al: stable at Pt3Al, PtAl; 1 entry not measured
-
-    """
-  metals = each("V Al", "Al V Al")
-  with_databases(() => {
-    expect run_command("--shortlist 25 {metals}") == CommandResult { stdout: expected }
-  })
-}
-
-test "a shortlist's distance and its tolerance are separate" with Peers = Stocked {} {
-  (options, differs_in, support) = each(
-    ("--shortlist 24.999999", "energy, by 40.0 ", 2),
-    ("--shortlist 0", "energy, by 40.0 ", 1),
-    ("--shortlist 24.999999 --tolerance 40", "", 2),
-    ("--shortlist 0 --tolerance 40", "", 1),
-  )
-  with_databases(() => {
-    run = run_command("{options} Al V")
-    expect run.exit_code == 0
-    expect heading_of(run.stdout) == "Shortlist: 5 alloys; 1 entry not measured"
-    expect ranked_rows(run.stdout) == [
-      "1 PtAl 50.0 2 of 2 0.0 stable {differs_in}A/PBE 0.0, B/SCAN 0.0",
-      "2 PtV 50.0 2 of 2 0.0 stable energy, by 100.0 A/PBE 0.0, B/SCAN 0.0",
-      "3 Pt3Al 75.0 2 of 2 0.0 stable A/PBE 0.0, B/SCAN 0.0",
-      "4 Pt2Al 66.7 {support} of 2 10.0 unstable verdict A/PBE 10.0, B/SCAN 0.0",
-      "5 Pt3V 75.0 1 of 2 0.0 stable verdict A/PBE 0.0, B/SCAN 50.0",
-    ]
-  })
-}
-
-const notes_after_404 = """
-  Incomplete:
-  Pt-Al: stable at Pt3Al, PtAl; 1 entry not measured
-  Pt-V: stable at PtV (provisional)
-  database A, page 1 and any after it: the peer refused it: 404
-
-  """
-
-test "a shortlist marks the verdicts of a provisional pair, and no others" with Peers = Stocked {} {
-  with_databases(() => {
-    Peers.replace_page("a Pt,V 1", FakeResponse { status: 404 })
-    run = run_command("--shortlist 25 Al V")
-    expect heading_of(run.stdout) == "Shortlist: 4 alloys; 1 entry not measured (provisional)"
-    expect ranked_rows(run.stdout) == [
-      "1 PtAl 50.0 2 of 2 0.0 stable energy, by 40.0 A/PBE 0.0, B/SCAN 0.0",
-      "2 Pt3Al 75.0 2 of 2 0.0 stable A/PBE 0.0, B/SCAN 0.0",
-      "3 Pt2Al 66.7 2 of 2 10.0 unstable verdict A/PBE 10.0, B/SCAN 0.0",
-      "4 PtV 50.0 1 of 1 0.0 stable (provisional) B/SCAN 0.0",
-    ]
-    expect run.exit_code == 1 and run.stdout.ends_with(notes_after_404)
-  })
-}
-
-test "alloys outside the platinum limits still shape the lines" with Peers = Stocked {} {
-  with_databases(() => {
-    run = run_command("--shortlist 25 --min-pt 66.7 --max-pt {each("70", "66.7")} Al V")
-    expect heading_of(run.stdout) == "Shortlist: 1 alloy; 1 entry not measured"
-    expect ranked_rows(run.stdout)
-      == ["1 Pt2Al 66.7 2 of 2 10.0 unstable verdict A/PBE 10.0, B/SCAN 0.0"]
-    expect run.exit_code == 0
-  })
-}
-
-test "the widest platinum limits leave nothing out" with Peers = Stocked {} {
-  with_databases(() => {
-    expect run_command("--shortlist 25 --min-pt 0 --max-pt 100 Al V")
-      == run_command("--shortlist 25 Al V")
-  })
-}
-
-test "a provisional pair marks the shortlist even if it has no row" with Peers = Stocked {} {
-  with_databases(() => {
-    Peers.replace_page("a Pt,V 1", FakeResponse { status: 404 })
-    run = run_command("--shortlist 25 --min-pt 60 Al V")
-    expect heading_of(run.stdout) == "Shortlist: 2 alloys; 1 entry not measured (provisional)"
-    expect ranked_rows(run.stdout) == [
-      "1 Pt3Al 75.0 2 of 2 0.0 stable A/PBE 0.0, B/SCAN 0.0",
-      "2 Pt2Al 66.7 2 of 2 10.0 unstable verdict A/PBE 10.0, B/SCAN 0.0",
-    ]
-    expect run.exit_code == 1 and run.stdout.ends_with(notes_after_404)
-  })
-}
-
-test "a pair with no measured alloy is incomplete" with Peers = Stocked {} {
-  with_databases(() => {
-    expect run_command("--shortlist 25 Ni") == CommandResult {
-      stdout: "Shortlist: no alloys\n\nIncomplete:\nPt-Ni: no alloy could be measured\n",
-    }
-  })
-}
-
-const csv_header = "rank,metal,alloy,percent_pt,above_line,verdict,differs_in,entry,formation,"
-  + "own_above_line,supports,note\n"
-
-test "CSV has a row for each method of each listed alloy" with Peers = Stocked {} {
-  rows = """
-    1,V,PtV,50.0,0.000000,stable,"energy, by 100.0",A/PBE e4,-400.0,0.000000,yes,
-    1,V,PtV,50.0,0.000000,stable,"energy, by 100.0",B/SCAN e3,-500.0,0.000000,yes,
-    2,V,PtV3,25.0,75.000000,unstable,,A/PBE e5,-175.0,25.000000,yes,
-    3,V,Pt3V,75.0,0.000000,stable,verdict,A/PBE e3,-300.0,0.000000,yes,
-    3,V,Pt3V,75.0,0.000000,stable,verdict,B/SCAN e4,-200.0,50.000000,no,
-
-    """
-  with_databases(() => {
-    expect run_command("--shortlist 25 --csv V") == CommandResult { stdout: csv_header + rows }
-  })
-}
-
-test "CSV ends with a row for each line about an incomplete pair" with Peers = Stocked {} {
-  var stored = records_of(vanadium_b)
-  stored[2].id = `x,"y"`
-  rows = """
-    1,V,PtV,50.0,0.000000,stable (provisional),,"B/SCAN x,\"\"y\"\"\",-500.0,0.000000,yes,
-    ,V,,,,,,,,,,Pt-V: stable at PtV (provisional)
-    ,V,,,,,,,,,,"database A, page 1 and any after it: the peer refused it: 404"
-    ,Ni,,,,,,,,,,Pt-Ni: no alloy could be measured
-
-    """
-  with_databases(() => {
-    Peers.replace_page("a Pt,V 1", FakeResponse { status: 404 })
-    Peers.stock("b Pt,V", stored)
-    expect run_command("--shortlist 25 --csv V Ni")
-      == CommandResult { exit_code: 1, stdout: csv_header + rows }
-  })
-}
-
-test "whatever fails, a shortlist is either the whole one or provisional" with Peers = Stocked {} {
-  command = "--shortlist 25 Al V {each("", "--csv")}"
-  with_databases(() => {
-    whole = run_command(command)
-    set_peer("b", :flaky(50))
-    run = simulate(() => run_command(command))
-    if run.exit_code == 0 {
-      expect run.stdout == whole.stdout
-    } else if run.exit_code is 137 | 143 {  // The simulation sent SIGKILL or SIGTERM in a call.
-      expect run.stdout == ""
-    } else {
-      expect run.exit_code == 1 and run.stdout.contains("database ")
-      expect run.stdout.lines().any(line => line.contains("Pt-") and line.contains("(provisional)"))
-    }
-  })
-}
-
-test "a wrong shortlist option is refused before any request" with Peers = Stocked {} {
+test "a wrong shortlist option is refused before any request" {
   options = each(
     "--shortlist",
     "--shortlist -1",
@@ -621,129 +451,7 @@ test "a wrong shortlist option is refused before any request" with Peers = Stock
   })
 }
 
-const chromium_a: List<Row> = [
-  ("PBE", "Pt", -6.0),
-  ("PBE", "Cr", -9.0),
-  ("PBE", "Pt3Cr", -28.24),
-  ("PBE", "Pt2Cr", -21.93),
-  ("PBE", "PtCr", -15.8),
-  ("PBE", "PtCr2", -24.87),
-  ("PBE", "PtCr3", -34.0),
-]
-
-// `pbe` is how database B writes that method's name.
-fn chromium_b(pbe: Str = "PBE") -> List<Record> {
-  records_of([
-    (pbe, "Pt", -6.1),
-    (pbe, "Cr", -9.5),
-    (pbe, "Pt2Cr", -22.39),
-    (pbe, "PtCr", -16.38),
-    (pbe, "PtCr2", -25.85),
-    (pbe, "PtCr3", -35.56),
-    ("SCAN", "Pt", -50.0),
-    ("SCAN", "Cr", -14.0),
-    ("SCAN", "Pt3Cr", -165.2),
-    ("SCAN", "Pt2Cr", -115.05),
-    ("SCAN", "PtCr", -64.82),
-    ("SCAN", "PtCr2", -78.93),
-  ])
-}
-
-fn stocked_with_chromium() -> Stocked {
-  Stocked {
-    listings: Map.of_pairs([("a Pt,Cr", records_of(chromium_a)), ("b Pt,Cr", chromium_b())]),
-  }
-}
-
-// Each ranked row's alloy and support.
-fn supports(output: Str) -> List<Text> {
-  ranked_rows(output).map(row => {
-    words = row.words().list()
-    "{words[1]} {words[3..6].join(" ")}"
-  })
-}
-
-const chromium_by_method: List<Text> = [
-  "PtCr 3 of 3", "PtCr3 2 of 2", "Pt3Cr 2 of 2", "PtCr2 2 of 3", "Pt2Cr 1 of 3",
-]
-
-test "each method has a vote unless they vote by name" with Peers = stocked_with_chromium() {
-  with_databases(() => {
-    run = run_command("--shortlist 25 Cr")
-    expect run.exit_code == 0 and supports(run.stdout) == chromium_by_method
-  })
-}
-
-test "by name, PBE votes once though both databases have it" with Peers = stocked_with_chromium() {
-  expected = """
-    Shortlist: 5 alloys
-
-    Rank  Alloy  % Pt  Support  Above line  Verdict  Differs in  Each method
-       1  PtCr   50.0  2 of 2          0.0  stable               A/PBE 0.0, B/PBE 0.0, B/SCAN 0.0
-       2  Pt3Cr  75.0  2 of 2          0.0  stable               A/PBE 0.0, B/SCAN 0.0
-       3  PtCr3  25.0  1 of 1          0.0  stable               A/PBE 0.0, B/PBE 0.0
-       4  Pt2Cr  66.7  1 of 2          0.0  stable   verdict     A/PBE 30.0, B/PBE 30.0, B/SCAN 0.0
-       5  PtCr2  33.3  1 of 2          0.0  stable   verdict     A/PBE 10.0, B/PBE 40.0, B/SCAN 0.0
-    Energies are in meV per atom, and percentages are of atoms.
-
-    """
-  with_databases(() => {
-    expect run_command("--shortlist 25 --vote-by-name Cr") == CommandResult { stdout: expected }
-  })
-}
-
-test "a name is for an alloy once all its methods are" with Peers = stocked_with_chromium() {
-  with_databases(() => {
-    run = run_command("--shortlist 40 --vote-by-name Cr")
-    expect run.exit_code == 0
-    expect supports(run.stdout)
-      == ["PtCr 2 of 2", "Pt3Cr 2 of 2", "Pt2Cr 2 of 2", "PtCr2 2 of 2", "PtCr3 1 of 1"]
-  })
-}
-
-test "CSV is ranked by the names' votes, and has each method's own answer"
-    with Peers = stocked_with_chromium() {
-  last_rows = """
-    5,Cr,PtCr2,33.3,0.000000,stable,verdict,A/PBE e6,-290.0,10.000000,yes,
-    5,Cr,PtCr2,33.3,0.000000,stable,verdict,B/PBE e5,-250.0,40.000000,no,
-    5,Cr,PtCr2,33.3,0.000000,stable,verdict,B/SCAN e12,-310.0,0.000000,yes,
-
-    """
-  with_databases(() => {
-    run = run_command("--shortlist 25 --vote-by-name --csv Cr")
-    expect run.exit_code == 0
-    expect run.stdout.starts_with(csv_header) and run.stdout.ends_with(last_rows)
-    expect run.stdout.lines()[1..].map(row => row.split(',').list()[..3].join(","))
-      == List<Text>.filled(3, "1,Cr,PtCr")
-        + List<Text>.filled(2, "2,Cr,Pt3Cr")
-        + List<Text>.filled(2, "3,Cr,PtCr3")
-        + List<Text>.filled(3, "4,Cr,Pt2Cr")
-        + List<Text>.filled(3, "5,Cr,PtCr2")
-  })
-}
-
-test "PBE and pbe have a vote each" with Peers = stocked_with_chromium() {
-  with_databases(() => {
-    Peers.stock("b Pt,Cr", chromium_b("pbe"))
-    run = run_command("--shortlist 25 --vote-by-name Cr")
-    expect run.exit_code == 0 and supports(run.stdout) == chromium_by_method
-    expect run == run_command("--shortlist 25 Cr")
-  })
-}
-
-test "a method that couldn't measure an alloy has no say in its vote"
-    with Peers = stocked_with_chromium() {
-  with_databases(() => {
-    Peers.stock("b Pt,Cr", chromium_b().filter(record => record.id != "e2"))
-    run = run_command("--shortlist 25 --vote-by-name Cr")
-    expect run.exit_code == 0
-    expect heading_of(run.stdout) == "Shortlist: 5 alloys; 4 entries not measured"
-    expect supports(run.stdout)
-      == ["PtCr 2 of 2", "Pt3Cr 2 of 2", "PtCr2 2 of 2", "PtCr3 1 of 1", "Pt2Cr 1 of 2"]
-  })
-}
-
-test "voting by name needs a shortlist" with Peers = stocked_with_chromium() {
+test "voting by name needs a shortlist" {
   with_databases(() => {
     run = run_command("--vote-by-name Cr")
     expect run.exit_code == 2 and run.stdout == "" and Peers.request_count == 0
@@ -927,30 +635,6 @@ test "an entry with a third element is unreadable, whatever its energy" with Pee
     Peers.script("a", [FakeResponse { body }])
     expect run_command("Ni") == CommandResult { exit_code: 1, stdout: expected }
   })
-}
-
-test "a shortlist doesn't look complete after a page for another metal" with Peers = Stocked {} {
-  with_databases(() => {
-    Peers.stock("a Pt,Ni", records_of(one_alloy("Al")))
-    Peers.stock("b Pt,Ni", records_of(one_alloy("Ni")))
-    run = run_command("--shortlist 25 Ni")
-    expect heading_of(run.stdout) == "Shortlist: 1 alloy (provisional)" and run.exit_code == 1
-    expect supports(run.stdout) == ["PtNi 1 of 1"]
-    expect run.stdout.ends_with("""
-      Incomplete:
-      Pt-Ni: stable at PtNi (provisional)
-      database A, page 1, entry 2: the formula has another element, Al
-      database A, page 1, entry 3: the formula has another element, Al
-
-      """)
-  })
-}
-
-// The pairs whose headings are marked, as in "Pt-Al Pt-V".
-fn provisional_pairs(output: Str) -> Text {
-  headings =
-    output.lines().filter(line => line.starts_with("Pt-") and line.ends_with("(provisional)"))
-  headings.map(heading => heading.cut(':').0).join(" ")
 }
 
 test "a long wait that comes with a 403 holds for the other metals" with Peers = Scripted {} {

@@ -86,3 +86,13 @@ pub const vanadium_b: List<Row> = [
   ("SCAN", "PtV", -65.0),    // -500
   ("SCAN", "Pt3V", -164.8),  // -200
 ]
+
+// Only PtAl is stable.
+pub const six_entries: List<Record> = records_of(
+  pure_metals("Al") + [
+    ("PBE", "PtAl3", -18.4),
+    ("PBE", "Pt3Al", -23.2),
+    ("PBE", "PtAl", -12.0),
+    ("PBE", "PtAl2", -14.3),
+  ]
+)

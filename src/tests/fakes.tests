@@ -1,7 +1,8 @@
 // The fake databases that several subjects share. Their peers are named "a" and "b".
 import server/scenarios { FakeResponse, PeerRequest, Peers }
 import ../samples {
-  Record, aluminium_a, aluminium_b, one_alloy, page_holding, records_of, vanadium_a, vanadium_b,
+  Record, aluminium_a, aluminium_b, one_alloy, page_holding, page_json, pure_metals, records_of,
+  vanadium_a, vanadium_b,
 }
 
 pub data AskedPage { metal: Text, number: Int }
@@ -97,4 +98,67 @@ pub fn sound_pages(metals: [Str]) -> List<FakeResponse> {
 
 pub fn asking_to_wait(seconds: Int, status: Int = 429) -> FakeResponse {
   FakeResponse { status, headers: [("retry-after", "{seconds}")] }
+}
+
+// Both databases list one entry to a page, for any metal. A goes round and round its `troubles`,
+// and only serves the page that's asked for where one of those is none.
+pub shared type Struggling {
+  pub page_count: Int = 2,
+  pub troubles: List<FakeResponse?> = [none],
+  pub turn: Int = 0,
+  pub quiet_until: Moment = Moment.epoch(),
+  pub b_delay_ms: Int = 0,
+}
+
+pub fn Struggling.slow_down_b(edit self, delay_ms: Int) { @b_delay_ms = delay_ms }
+
+pub fn Struggling.resize(edit self, page_count: Int) { @page_count = page_count }
+
+pub fn Struggling.begin(edit self, troubles: [FakeResponse?]) {
+  @troubles = troubles
+  @turn = 0
+}
+
+pub Struggling is Peers {
+  fn respond(edit self, request: PeerRequest) -> FakeResponse {
+    if request.peer == "a" {
+      expect request.at >= @quiet_until  // It's never asked for anything during a wait.
+
+      trouble = @troubles[@turn % @troubles.size]
+      @turn += 1
+      if trouble is some(response) {
+        if response.headers is [("retry-after", figure)] and figure.to_int() is some(seconds) {
+          @quiet_until = request.at + response.delay_ms * 1ms + seconds * 1s
+        }
+
+        return response
+      }
+    }
+
+    AskedPage { metal, number } = asked_page(request)
+    var rows = pure_metals(metal)
+    for count in 1..=@page_count - 2 {
+      rows.push(("PBE", "Pt{count}{metal}", -6.0 * F64(count) - 5))
+    }
+
+    if request.peer == "a" { return FakeResponse { body: page_json(rows, number, 1) } }
+    FakeResponse { body: page_json(rows, number, rows.size), delay_ms: @b_delay_ms }
+  }
+}
+
+// What's worth retrying. A status of 0 drops the connection.
+pub table Fault | status: Int | delay_ms: Int {
+  too_many      | 429         | 0
+  internal      | 500         | 0
+  bad_gateway   | 502         | 0
+  unavailable   | 503         | 0
+  no_gateway    | 504         | 0
+  dropped       | 0           | 0
+  stalled       | 200         | 31_000
+}
+
+// Only an answer can ask for a wait.
+pub fn Fault.response(self, wait: Int?) -> FakeResponse {
+  if wait is some(seconds) and @status >= 429 { return asking_to_wait(seconds, @status) }
+  FakeResponse { status: @status, delay_ms: @delay_ms }
 }

@@ -1,0 +1,171 @@
+// Keeping to the waits that a database asks for.
+import time
+import server/scenarios { FakeResponse, Peers, run_command }
+import ../main { with_databases }
+import ../samples { six_entries }
+import ./fakes { Fault, Scripted, Struggling, asking_to_wait, empty_listing, pages_of, sound_pages }
+import ./output { gaps_of, heading_of, provisional_pairs }
+
+with scenarios
+with Peers = Scripted {}
+
+test "a wait that's asked for at the third try holds for the next page" {
+  pages = pages_of(six_entries, 2)
+  busy = asking_to_wait(2, 503)
+  with_databases(() => {
+    Peers.script("a", [pages[0], busy, busy, busy, pages[2]])
+    run = run_command("Al")
+    expect Peers.asked_of("a") == "Pt,Al 1; Pt,Al 2; Pt,Al 2; Pt,Al 2; Pt,Al 3"
+    times = Peers.times_of("a")
+    expect times[4] - times[3] >= 2s
+    expect heading_of(run.stdout) == "Pt-Al: stable at PtAl (provisional)" and run.exit_code == 1
+  })
+}
+
+test "a short wait holds for the next metal, but not for the exit" {
+  tries: List<FakeResponse> = [
+    FakeResponse { status: 500 },
+    FakeResponse { status: 500 },
+    asking_to_wait(90),
+  ]
+  with_databases(() => {
+    Peers.script("a", tries + tries)
+    started = Clock.now()
+    expect run_command("Al V").exit_code == 1
+    expect Peers.asked_of("a") == "Pt,Al 1; Pt,Al 1; Pt,Al 1; Pt,V 1; Pt,V 1; Pt,V 1"
+    expect 90s <= Clock.now() - started < 94s
+  })
+}
+
+test "a wait isn't taken from the next try's 30 seconds" {
+  slow = FakeResponse { ..sound_pages(["Al"])[0], delay_ms: 29_000 }
+  with_databases(() => {
+    Peers.script("a", [asking_to_wait(96), asking_to_wait(96), slow])
+    expect run_command("Al").exit_code == 0
+  })
+}
+
+test "a short wait that comes with a 403 is waited out, with no retry" {
+  with_databases(() => {
+    Peers.script("a", [asking_to_wait(2, 403)] + sound_pages(["V", "Ti"]))
+    run = run_command("Al V Ti")
+    expect Peers.asked_of("a") == "Pt,Al 1; Pt,V 1; Pt,Ti 1"
+    expect Peers.times_of("a") is [first, second, _] and second - first >= 2s
+    expect provisional_pairs(run.stdout) == "Pt-Al" and run.exit_code == 1
+  })
+}
+
+test "a database that asks for a long wait is left alone" {
+  with_databases(() => {
+    Peers.script("a", [asking_to_wait(120)])
+    Peers.script("b", sound_pages(["Al", "V"]))
+    started = Clock.now()
+    run = run_command("Al V")
+    expect Peers.asked_of("a") == "Pt,Al 1"
+    expect Clock.now() - started < 100ms and run.exit_code == 1
+
+    (aluminium, vanadium) = run.stdout.cut_text("\nPt-V: stable at PtV (provisional)\n")
+    expect heading_of(aluminium) == "Pt-Al: stable at PtAl (provisional)"
+    gap = "database A, page 1 and any after it: the database asked for a wait of 120 s"
+    expect gaps_of(aluminium) == [gap] and gaps_of(vanadium else "") == [gap]
+  })
+}
+
+test "a long wait that comes with a 403 holds for the other metals" {
+  with_databases(() => {
+    Peers.script("a", [asking_to_wait(120, 403)] + sound_pages(["V", "Ti"]))
+    run = run_command("Al V Ti")
+    expect Peers.asked_of("a") == "Pt,Al 1"
+    expect provisional_pairs(run.stdout) == "Pt-Al Pt-V Pt-Ti" and run.exit_code == 1
+  })
+}
+
+test "a database is used again for pairs begun after its long wait" {
+  (busy, other) = each(("a", "b"), ("b", "a"))
+  slow = FakeResponse { ..empty_listing(), delay_ms: 29_000 }
+  with_databases(() => {
+    Peers.script(busy, [asking_to_wait(100)] + sound_pages(["Fe"]))
+    Peers.script(other, List.filled(5, slow))
+    run = run_command("Al V Ni Co Fe")
+    expect Peers.asked_of(busy) == "Pt,Al 1; Pt,Fe 1"
+    expect Peers.asked_of(other) == "Pt,Al 1; Pt,V 1; Pt,Ni 1; Pt,Co 1; Pt,Fe 1"
+    expect run.stdout.count("asked for a wait of 100 s") == 4
+    expect run.stdout.contains("Pt-Fe: stable at PtFe\n") and run.exit_code == 1
+  })
+}
+
+// The database's clock is `ahead` of ours.
+fn asking_by_date(seconds: Int, ahead: Duration, status: Int = 429) -> FakeResponse {
+  now = Clock.now() + ahead
+  FakeResponse {
+    status,
+    headers: [
+      ("retry-after", time.format_http(now + seconds * 1s)),
+      ("date", time.format_http(now)),
+    ],
+  }
+}
+
+test "a wait that's given as a date goes by the database's own clock" {
+  ahead = each(-2m, 10m)
+  with_databases(() => {
+    Peers.script("a", [asking_by_date(3, ahead)] + sound_pages(["Al"]))
+    run = run_command("Al")
+    expect Peers.times_of("a") is [first, second] and 3s <= second - first < 4s
+    expect heading_of(run.stdout) == "Pt-Al: stable at PtAl" and run.exit_code == 0
+  })
+}
+
+type ErrorStatus = Int where 400 <= it <= 599
+type SomeWait = Int where 1 <= it <= 200
+
+// With `seconds_ahead`, the wait is given as a date, by a clock that's so far ahead of ours.
+test "a wait lasts as long as the database meant, whatever its status and its clock" (
+  status: ErrorStatus,
+  seconds: SomeWait,
+  seconds_ahead: i16?,
+) {
+  with_databases(() => {
+    refusal = match seconds_ahead {
+      some(ahead) => asking_by_date(seconds, ahead * 1s, status)
+      none => asking_to_wait(seconds, status)
+    }
+
+    Peers.script("a", [refusal])
+    _ = run_command("Al V")
+    times = Peers.times_of("a")
+    if seconds > 96 {
+      expect times.size == 1
+    } else {
+      expect times.size > 1 and seconds * 1s <= times[1] - times[0] < (seconds + 1) * 1s
+    }
+  })
+}
+
+type AnyWait = Int where 0 <= it <= 200
+type AnswerSeconds = Int where 0 <= it <= 29
+type Answer = page | refusal(Fault, AnyWait?, AnswerSeconds) | any_error(ErrorStatus, AnyWait)
+
+// The rule itself is in `Struggling.respond`. While B is slow, some of A's long waits run out.
+test "no database is asked for anything while it wants to be left alone" (
+  answers: List<Answer>,
+  b_seconds: AnswerSeconds,
+) with Peers = Struggling { page_count: 3 } {
+  troubles: List<FakeResponse?> = answers.map(answer => {
+    if answer is :any_error(status, wait) { return asking_to_wait(wait, status) }
+
+    :refusal(fault, wait, seconds) = answer else return none
+    response = fault.response(wait)
+    FakeResponse { ..response, delay_ms: response.delay_ms + seconds * 1000 }
+  })
+
+  metals: [Str] = ["Al", "V", "Ni", "Co", "Fe", "Ti"]
+  with_databases(() => {
+    Peers.begin(troubles + [none])
+    Peers.slow_down_b(b_seconds * 1000)
+    run = run_command(metals.join(" "))
+    expect run.exit_code == if run.stdout.contains("(provisional)") { 1 } else { 0 }
+    expect metals.all(metal => run.stdout.contains("Pt-{metal}: stable at Pt{metal}"))
+    expect not run.stdout.contains("database B")
+  })
+}

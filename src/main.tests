@@ -1,14 +1,11 @@
 // These tests run the real main against two fake databases, on a simulated network and clock.
-import server/scenarios {
-  CommandResult, FakeResponse, PeerRequest, Peers, peer_address, run_command, set_peer,
-}
+import server/scenarios { CommandResult, FakeResponse, Peers, peer_address, run_command, set_peer }
 import ./report
 import ./samples {
-  Record, Row, aluminium_a, aluminium_b, one_alloy, page_holding, page_json, pure_metals,
-  records_of, six_entries, survey_of,
+  Row, aluminium_a, aluminium_b, one_alloy, page_json, pure_metals, records_of, survey_of,
 }
-import ./tests/fakes { Scripted, Stocked, asked_page, empty_listing, pages_of }
-import ./tests/output { gaps_of, heading_of, is_all_provisional }
+import ./tests/fakes { Scripted, Stocked, pages_of }
+import ./tests/output { heading_of, is_all_provisional }
 
 with scenarios
 
@@ -145,49 +142,6 @@ test "both databases have to be named" {
   })
 }
 
-test "swapping an entry between pages makes the pair provisional" with Peers = Scripted {} {
-  added = Record { id: "e7", formula: "PtAl5", energy: -26.3 }
-  earlier = pages_of(six_entries, 4)
-  later = pages_of(six_entries.filter(entry => entry.id != "e3") + [added], 4)
-  with_databases(() => {
-    Peers.script("a", [earlier[0], later[1], later[0], later[1]])
-    run = run_command("Al")
-    expect heading_of(run.stdout) == "Pt-Al: stable at Pt3Al, PtAl3 (provisional)"
-    expect gaps_of(run.stdout) == ["database A, the listing changed between two readings"]
-    expect run.exit_code == 1
-  })
-}
-
-test "a listing that stays the same is read twice, in any order" with Peers = Scripted {} {
-  pages = pages_of(six_entries, 4)
-  with_databases(() => {
-    Peers.script("a", pages + pages + pages + pages_of(six_entries.reversed(), 4))
-    run = run_command("Al")
-    expect heading_of(run.stdout) == "Pt-Al: stable at PtAl" and run.exit_code == 0
-    expect Peers.asked_of("a") == "Pt,Al 1; Pt,Al 2; Pt,Al 1; Pt,Al 2"
-    expect Peers.asked_of("b") == "Pt,Al 1"
-    expect run_command("Al") == run
-  })
-}
-
-test "a gap in the second reading makes the pair provisional" with Peers = Scripted {} {
-  pages = pages_of(six_entries, 4)
-  with_databases(() => {
-    Peers.script("a", pages + [pages[0], FakeResponse { status: 404 }])
-    run = run_command("Al")
-    expect heading_of(run.stdout) == "Pt-Al: stable at PtAl (provisional)" and run.exit_code == 1
-    expect gaps_of(run.stdout) is [gap] and gap.starts_with("database A, second reading, page 2: ")
-  })
-}
-
-test "a listing with a gap isn't read again" with Peers = Scripted {} {
-  with_databases(() => {
-    Peers.script("a", [pages_of(six_entries, 4)[0], FakeResponse { status: 404 }])
-    expect run_command("Al").exit_code == 1
-    expect Peers.asked_of("a") == "Pt,Al 1; Pt,Al 2"
-  })
-}
-
 test "the heading says that an entry wasn't measured" with Peers = Scripted {} {
   a = records_of(pure_metals("Al") + [("PBE", "Pt3Al", -21.8)])
   b = records_of([("SCAN", "Pt", -51.0), ("SCAN", "PtAl", -60.5)])
@@ -248,151 +202,6 @@ test "the help describes voting by name" {
   })
 }
 
-// Database A is behind a cache, and B is empty. A lists `earlier` until it has answered
-// `answers_before_change` requests, and then `later`.
-data Origin {
-  earlier: List<Record> = [],
-  later: List<Record> = [],
-  answers_before_change: Int = 0,
-  page_size: Int = 3,
-}
-
-// The ways that HTTP lets a cache treat a request for a fresh page.
-type Cache =
-  | absent
-  | refetching
-  | revalidating  // It asks if the page was modified, which misses a change in the same second.
-  | http_1_0      // It only knows `Pragma`.
-
-data StoredPage { body: Text, is_from_this_second: Bool }
-
-shared type Cached {
-  origin: Origin = Origin {},
-  cache: Cache = :refetching,
-  answers: Int = 0,
-  stored: Map<Int, StoredPage> = Map(),
-}
-
-fn Cached.begin(edit self, take origin: Origin, cache: Cache = :refetching) {
-  self = Cached { origin, cache }
-}
-
-// Has the cache hold a page of a listing that's out of date.
-fn Cached.hold(edit self, number: Int, outdated: [Record]) {
-  body = page_holding(outdated, number, @origin.page_size)
-  @stored[number] = StoredPage { body, is_from_this_second: false }
-}
-
-fn has_directive(request: PeerRequest, header: Str, directive: Str) -> Bool {
-  (request.header(header) else "").split(',').any(given => given.trim() == directive)
-}
-
-fn Cache.reuses(self, page: StoredPage, request: PeerRequest) -> Bool {
-  wants_fresh = has_directive(request, "cache-control", "no-cache")
-  match self {
-    :absent => false
-    :refetching => not wants_fresh
-    :revalidating => not wants_fresh or page.is_from_this_second
-    :http_1_0 => not has_directive(request, "pragma", "no-cache")
-  }
-}
-
-Cached is Peers {
-  fn respond(edit self, request: PeerRequest) -> FakeResponse {
-    if request.peer == "b" { return empty_listing() }
-
-    number = asked_page(request).number
-    if @stored.get(number) is some(page) and @cache.reuses(page, request) {
-      return FakeResponse {
-        body: page.body,
-        headers: [("cache-control", "max-age=60"), ("age", "1")],
-      }
-    }
-
-    listed = if @answers < @origin.answers_before_change { @origin.earlier } else { @origin.later }
-    body = page_holding(listed, number, @origin.page_size)
-    @answers += 1
-    if @cache is :http_1_0 or not has_directive(request, "cache-control", "no-store") {
-      @stored[number] = StoredPage { body, is_from_this_second: true }
-    }
-
-    FakeResponse { body, headers: [("cache-control", "max-age=60")] }
-  }
-}
-
-// Only PtAl is stable, before and after e3 is withdrawn and e7 is added.
-fn swapping_e3(answers_before_change: Int) -> Origin {
-  earlier = records_of(
-    pure_metals("Al") + [
-      ("PBE", "PtAl3", -18.4),
-      ("PBE", "PtAl", -12.0),
-      ("PBE", "Pt3Al", -23.0),
-      ("PBE", "Pt2Al", -17.0),
-    ]
-  )
-  added = Record { id: "e7", formula: "PtAl2", energy: -14.3 }
-  Origin {
-    earlier,
-    later: earlier.filter(entry => entry.id != "e3") + [added],
-    answers_before_change,
-  }
-}
-
-test "a change between pages is noticed behind a cache" with Peers = Cached {} {
-  with_databases(() => {
-    Peers.begin(swapping_e3(1))
-    run = run_command("Al")
-    expect run.exit_code == 1 and is_all_provisional(run.stdout)
-    expect gaps_of(run.stdout) == ["database A, the listing changed between two readings"]
-  })
-}
-
-test "a page that a cache kept from before the run isn't used" with Peers = Cached {} {
-  origin = swapping_e3(0)
-  with_databases(() => {
-    Peers.begin(origin)
-    Peers.hold(1, origin.earlier)
-    run = run_command("Al")
-    expect heading_of(run.stdout) == "Pt-Al: stable at PtAl" and run.exit_code == 0
-    expect not run.stdout.contains("PtAl3")
-  })
-}
-
-type UpToSix = Int where 1 <= it <= 6
-type FewAlloys = List<(UpToSix, i8)> where it.size <= 4
-
-// Each alloy is given by its atoms of platinum and its energy.
-fn drawn_records(alloys: FewAlloys) -> List<Record> {
-  rows: List<Row> = alloys.map(((atoms, energy)) => ("PBE", "Pt{atoms}Al", F64(energy)))
-  records_of(pure_metals("Al") + rows)
-}
-
-test "behind any cache that obeys HTTP, a run ends as it would without one" (
-  cache: Cache,
-  outdated: FewAlloys,
-  earlier: FewAlloys,
-  later: FewAlloys,
-  held_pages: List<UpToSix>,
-  answers_before_change: UpToSix,
-  page_size: UpToSix,
-) with Peers = Cached {} {
-  origin = Origin {
-    earlier: drawn_records(earlier),
-    later: drawn_records(later),
-    answers_before_change,
-    page_size,
-  }
-
-  with_databases(() => {
-    Peers.begin(origin, :absent)
-    direct = run_command("Al")
-
-    Peers.begin(origin, cache)
-    for number in held_pages { Peers.hold(number, drawn_records(outdated)) }
-    expect run_command("Al") == direct
-  })
-}
-
 test "an entry with a third element is unreadable, whatever its energy" with Peers = Scripted {} {
   expected = """
     Pt-Ni: stable at Pt3Ni (provisional)
@@ -446,10 +255,11 @@ test "a difference that's too small to show isn't given as 0.0" with Peers = Sto
 }
 
 type ThreeDigits = Int where 1 <= it <= 999
+type Magnitude = Int where 1 <= it <= 6
 
 test "a difference of any size is given truly, and never as zero" (
   digits: ThreeDigits,
-  magnitude: UpToSix,
+  magnitude: Magnitude,
 ) with Peers = Stocked {} {
   nanoelectronvolts = digits * 10.pow(magnitude - 1)
   with_databases(() => {

@@ -1,4 +1,6 @@
-// Reads parts of what the program printed.
+// Reads parts of what the program printed, and has the output that several subjects expect.
+import ../report
+import ../samples { aluminium_a, aluminium_b, survey_of }
 
 pub fn heading_of(output: Str) -> Str { output.cut('\n').0 }
 
@@ -34,3 +36,6 @@ pub fn supports(output: Str) -> List<Text> {
 
 pub const csv_header = "rank,metal,alloy,percent_pt,above_line,verdict,differs_in,entry,formation,"
   + "own_above_line,supports,note\n"
+
+// report.tests has this text written out.
+pub fn aluminium_report() -> Text { report.text(survey_of("Al", aluminium_a, aluminium_b)) }

@@ -53,10 +53,11 @@ test "an entry that differs in any field that matters isn't a repeat" {
   expect listing.entries.size == 2 and listing.received() == 2 and listing.gaps.is_empty()
 }
 
-test "an unreadable entry that's repeated counts once, and is still a gap" {
-  bad = each("null", good.replace("Al2Pt6", "Pt?"))
+test "an unreadable entry that's repeated counts once, and is a gap again if a field is bad" {
+  (bad, gap_count) = each(("null", 2), (good.replace("Al2Pt6", "Pt?"), 1))
   listing = listing_from_json([bad, bad])
   expect listing.received() == 1 and listing.gaps[0].starts_with("page 4, entry 1: ")
+  expect listing.gaps.size == gap_count
 }
 
 test raw_energy {

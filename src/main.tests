@@ -1,14 +1,16 @@
 // The command line and the settings. The other tests of whole runs are in src/tests/, by subject.
 import server/scenarios { CommandResult, Peers, peer_address, run_command }
+import ./samples { one_alloy, records_of }
 import ./tests/fakes { Stocked }
+import ./tests/output { ranked_rows }
 
 with scenarios
 
 with Peers = Stocked {}
 
 // Runs the real main against two fake databases, on a simulated network and clock.
-pub fn with_databases(scene: fn()) {
-  variables: [Str] = ["DATABASE_A_URL={peer_address("a")}", "DATABASE_B_URL={peer_address("b")}"]
+pub fn with_databases(peer_b: Str = "b", scene: fn()) {
+  variables: [Str] = ["DATABASE_A_URL={peer_address("a")}", "DATABASE_B_URL={peer_address(peer_b)}"]
   scenarios.run(main, autostart: false, settings: variables, scene)
 }
 
@@ -44,6 +46,19 @@ test "voting by name needs a shortlist" {
     run = run_command("--vote-by-name Cr")
     expect run.exit_code == 2 and run.stdout == "" and Peers.request_count == 0
     expect run.stderr.contains("--vote-by-name needs --shortlist")
+  })
+}
+
+test "a trailing zero isn't counted as a decimal place" {
+  with_databases(() => {
+    Peers.stock("a Pt,Al", records_of(one_alloy("Al") + [("PBE", "Pt2Al", -18.4)]))
+    Peers.stock("b Pt,Al", [])
+    expect run_command("--shortlist 25 --min-pt 66.71 Al").exit_code == 2
+    expect Peers.request_count == 0
+
+    run = run_command("--shortlist 25 --min-pt 66.70 Al")
+    expect ranked_rows(run.stdout) == ["1 Pt2Al 66.7 1 of 1 0.0 stable A/PBE 0.0"]
+    expect run.exit_code == 0
   })
 }
 

@@ -2,7 +2,7 @@
 import server/scenarios { FakeResponse, PeerRequest, Peers, run_command }
 import ../main { with_databases }
 import ../samples { Record, Row, page_holding, pure_metals, records_of }
-import ./fakes { asked_page, empty_listing }
+import ./fakes { Scripted, asked_page, empty_listing, sound_pages }
 import ./output { gaps_of, heading_of, is_all_provisional }
 
 with scenarios
@@ -151,5 +151,13 @@ test "behind any cache that honours a request for a fresh page, a run ends as wi
     Peers.begin(origin, cache)
     for number in held_pages { Peers.hold(number, drawn_records(outdated)) }
     expect run_command("Al") == direct
+  })
+}
+
+test "an Age doesn't make a pair provisional" with Peers = Scripted {} {
+  with_databases(() => {
+    Peers.script("a", [FakeResponse { ..sound_pages(["Al"])[0], headers: [("age", "30")] }])
+    run = run_command("Al")
+    expect heading_of(run.stdout) == "Pt-Al: stable at PtAl" and run.exit_code == 0
   })
 }

@@ -1,5 +1,5 @@
 // The tolerance, and how a difference between methods is printed.
-import server/scenarios { Peers, run_command }
+import server/scenarios { CommandResult, Peers, run_command }
 import ../main { with_databases }
 import ../samples { Row, one_alloy, records_of }
 import ./fakes { Stocked }
@@ -80,5 +80,29 @@ test "a difference of any size is given truly, and never as zero" (
       expect figures[0].replace(".", "").to_int() is some(tenths)
         and (tenths * 100_000 - nanoelectronvolts).abs() <= 50_000
     }
+  })
+}
+
+// With nothing rounded, Pt2Al would be exactly on the line.
+test "rounding a pure metal can break an exact tie between methods" {
+  expected = """
+    Pt-Al: stable at Pt3Al, PtAl
+
+    Alloy  % Pt  Formation  Above line  Verdict   Separates into            Lowest entry
+    Pt3Al  75.0     -500.0         0.0  stable                              A/PBE e3
+    Pt2Al  66.7     -666.7        <0.1  unstable  66.7% Pt3Al + 33.3% PtAl  B/PBE e4
+    PtAl   50.0    -1000.0         0.0  stable                              B/PBE e3
+    Energies are in meV per atom, and percentages are of atoms.
+
+    Disagreements, with what each method finds by itself:
+    Alloy  Differs in  Formation  Above line  Verdict  Lowest entry
+    Pt2Al  verdict        -666.7         0.0  stable   B/PBE e4
+
+    """
+  a: List<Row> = [("PBE", "Pt3", -18.001), ("PBE", "Al", -4.0), ("PBE", "Pt3Al", -24.001)]
+  with_databases(() => {
+    Peers.stock("a Pt,Al", records_of(a))
+    Peers.stock("b Pt,Al", records_of(one_alloy("Al") + [("PBE", "Pt2Al", -18.0)]))
+    expect run_command("Al") == CommandResult { stdout: expected }
   })
 }

@@ -1,9 +1,9 @@
 // Pages and entries that can't be read, which make their pair provisional.
 import server/scenarios { CommandResult, FakeResponse, Peers, run_command, set_peer }
 import ../main { with_databases }
-import ../samples { Row, page_json, records_of }
+import ../samples { Row, one_alloy, page_json, records_of }
 import ./fakes { Scripted, Stocked }
-import ./output { aluminium_report, heading_of, is_all_provisional }
+import ./output { aluminium_report, gaps_of, heading_of, is_all_provisional }
 
 with scenarios
 with Peers = Stocked { page_size: 2 }
@@ -98,5 +98,46 @@ test "an entry with a third element is unreadable, whatever its energy" with Pee
   with_databases(() => {
     Peers.script("a", [FakeResponse { body }])
     expect run_command("Ni") == CommandResult { exit_code: 1, stdout: expected }
+  })
+}
+
+// One page of aluminium's sound listing followed by `more`.
+fn sound_page_with(more: [Row]) -> Text { page_json(one_alloy("Al") + more, 1, 3 + more.size) }
+
+test "a page with one bare NaN is lost whole, and isn't tried again" with Peers = Scripted {} {
+  body = sound_page_with([("PBE", "PtAl3", -99.0)]).replace("-99", "NaN")
+  with_databases(() => {
+    Peers.script("a", [FakeResponse { body }])
+    run = run_command("Al")
+    expect Peers.asked_of("a") == "Pt,Al 1" and run.exit_code == 1
+    expect heading_of(run.stdout) == "Pt-Al: no alloy could be measured (provisional)"
+    expect gaps_of(run.stdout) is [gap] and gap.starts_with("database A, page 1 and any after it: ")
+  })
+}
+
+test "an entry whose id is a number is unreadable" with Peers = Scripted {} {
+  body = sound_page_with([("PBE", "Pt3Al", -30.0)]).replace(`"e4"`, "4")
+  with_databases(() => {
+    Peers.script("a", [FakeResponse { body }])
+    run = run_command("Al")
+    expect heading_of(run.stdout) == "Pt-Al: stable at PtAl (provisional)" and run.exit_code == 1
+    expect not run.stdout.contains("Pt3Al")
+    expect run.stdout.lines().last() == `database A, page 1, entry 4: "id": must be a string`
+  })
+}
+
+test "a third element is named unless its formula has another fault" with Peers = Scripted {} {
+  more: List<Row> = [("PBE", "PtO0.5", -9.0), ("PBE", "PtO0.5", -99.0), ("PBE", "PtO2", -99.0)]
+  with_databases(() => {
+    Peers.script("a", [FakeResponse { body: sound_page_with(more).replace("-99", "null") }])
+    run = run_command("Al")
+    expect heading_of(run.stdout) == "Pt-Al: stable at PtAl (provisional)" and run.exit_code == 1
+    expect run.stdout.ends_with("""
+      Couldn't be read:
+      database A, page 1, entry 4: the formula isn't element symbols with whole-number counts
+      database A, page 1, entry 5: "energy": is null
+      database A, page 1, entry 6: the formula has another element, O
+
+      """)
   })
 }

@@ -1,9 +1,9 @@
 // How a shortlist's support is counted, with and without --vote-by-name.
 import server/scenarios { CommandResult, Peers, run_command }
 import ../main { with_databases }
-import ../samples { Record, Row, records_of }
+import ../samples { Record, Row, one_alloy, records_of }
 import ./fakes { Stocked }
-import ./output { csv_header, heading_of, supports }
+import ./output { csv_header, heading_of, ranked_rows, supports }
 
 with scenarios
 with Peers = stocked_with_chromium()
@@ -117,5 +117,15 @@ test "a method that couldn't measure an alloy has no say in its vote" {
     expect heading_of(run.stdout) == "Shortlist: 5 alloys; 4 entries not measured"
     expect supports(run.stdout)
       == ["PtCr 2 of 2", "Pt3Cr 2 of 2", "PtCr2 2 of 2", "PtCr3 1 of 1", "Pt2Cr 1 of 2"]
+  })
+}
+
+test "A and B may have the same address, and are then two methods with one name" {
+  (option, support) = each(("", "2 of 2"), ("--vote-by-name", "1 of 1"))
+  with_databases(peer_b: "a", () => {
+    Peers.stock("a Pt,Al", records_of(one_alloy("Al")))
+    run = run_command("--shortlist 25 {option} Al")
+    expect ranked_rows(run.stdout) == ["1 PtAl 50.0 {support} 0.0 stable A/PBE 0.0, B/PBE 0.0"]
+    expect run.exit_code == 0
   })
 }

@@ -55,6 +55,19 @@ test "a short wait that comes with a 403 is waited out, with no retry" {
   })
 }
 
+test "a wait is kept to after an answer that says not to try again" {
+  busy = FakeResponse { status: 503, headers: [("x-should-retry", "false"), ("retry-after", "2")] }
+  with_databases(() => {
+    Peers.script("a", [busy] + sound_pages(["V"]))
+    run = run_command("Al V")
+    expect Peers.asked_of("a") == "Pt,Al 1; Pt,V 1"
+    expect Peers.times_of("a") is [first, second] and second - first >= 2s
+    expect run.stdout.lines().filter(line => line.starts_with("Pt-"))
+      == ["Pt-Al: no alloy could be measured (provisional)", "Pt-V: stable at PtV"]
+    expect run.exit_code == 1
+  })
+}
+
 test "a database that asks for a long wait is left alone" {
   with_databases(() => {
     Peers.script("a", [asking_to_wait(120)])

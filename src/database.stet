@@ -1,9 +1,8 @@
 // Pages through a database over HTTP. README.md describes the API.
 import web
 import ./formation { Database }
+import ./gate { Histories }
 import ./listing { Listing, Page }
-import ./silence { Silences }
-import ./waits
 
 // A database that has gone down or is stuck on one page may still have thousands to ask for.
 const max_bad_pages_in_a_row = 3
@@ -26,7 +25,7 @@ pub fn Client.new(database: Database, url: Url) -> Client {
     max_attempts: 3,
     statuses: retried_statuses,
     first_delay: 500ms,
-    respect_retry_after: false,  // `waits.Gate` does that, and remembers it after the call.
+    respect_retry_after: false,  // The gate does that, and remembers it after the call.
     time_limit: forever,  // The default would run out during the waits. Each try has its timeout.
     budget: false,  // A budget would take tries from a page because earlier ones had needed theirs.
   }
@@ -56,6 +55,7 @@ pub fn Client.read_pair(self, partner: Str) -> Listing {
     }
   }
 
+  Histories.begin_metal(@database)
   var listed = @read_once(partner)
 
   // If one entry is withdrawn and another added between two pages, a third is missed, and no page
@@ -94,7 +94,7 @@ fn Client.read_once(self, partner: Str) -> Listing {
 
   var listed = Listing.new(@database, partner)
   first = @fetch(partner, 1) catch e {
-    listed.add_gap("page 1 and any after it: {e.reason}")
+    listed.add_gap("page 1 and any after it: {e.reason()}")
     return listed
   }
 
@@ -118,12 +118,12 @@ fn Client.read_once(self, partner: Str) -> Listing {
     }
 
     page = @fetch(partner, number) catch e {
-      if e.is_long_wait {
-        listed.add_gap("page {number} onward, of {first.pages}: {e.reason}")
+      if e is :refused(_) {
+        listed.add_gap("page {number} onward, of {first.pages}: {e.reason()}")
         break
       }
 
-      listed.add_gap("page {number}: {e.reason}")
+      listed.add_gap("page {number}: {e.reason()}")
       continue
     }
 
@@ -152,15 +152,6 @@ spec fn is_all_in(page: Page, listed: Listing) -> Bool {
   every raw in page.entries { listed.accounts_for(raw) }
 }
 
-type Unread { reason: Text, is_long_wait: Bool = false }
-
 fn Client.fetch(self, partner: Str, number: Int) -> Page {
-  if Silences.is_too_long(@database) { fail Unread { reason: silence.reason } }
-
-  with Http = waits.Gate { database: @database, metal: partner } {
-    @api.get_json<Page>("/entries?elements=Pt,{partner}&page={number}") catch e {
-      wait = waits.long_wait(@database) else fail Unread { reason: e.operator_message() }
-      fail Unread { reason: wait.reason(), is_long_wait: true }
-    }
-  }
+  gate.get_json<Page>(@database, @api, "/entries?elements=Pt,{partner}&page={number}")
 }

@@ -1,9 +1,8 @@
 import json
+import ./gate { Histories }
 import ./samples { Record, page_holding }
-import ./silence { Silences }
-import ./waits { Waits }
 
-with Waits = waits.Latest.new(), Silences = silence.Tally.new()
+with Histories = gate.HistoryTable.new()
 
 // A page that has one entry for each of `ids`.
 fn page_of(pages: Int, total: Int, ids: [Int]) -> web.SendResult {

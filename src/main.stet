@@ -12,13 +12,12 @@ import settings
 import tasks
 import ./database
 import ./elements { Partner }
+import ./gate { Histories }
 import ./hull { Percent }
 import ./report
 import ./shortlist { Criteria }
 import ./shortlist_report
-import ./silence { Silences }
 import ./survey { Survey }
-import ./waits { Waits }
 
 // Finds the stable alloys of platinum with each METAL, such as Al, from the databases at
 // DATABASE_A_URL and DATABASE_B_URL.
@@ -145,9 +144,7 @@ fn main() -> u8 {
   (a, b) = connect() catch e { return io.report(Exit.bad_setting.code, "platinum: {e}") }
 
   // The report says which pages couldn't be read and why, so the client needn't log that too.
-  with Http = client.new_pool(quiet: true),
-      Waits = waits.Latest.new(),
-      Silences = silence.Tally.new() {
+  with Http = client.new_pool(quiet: true), Histories = gate.HistoryTable.new() {
     report_pairs(a, b, options).code
   }
 }

@@ -5,13 +5,13 @@ import ./samples { Record, page_holding }
 with Histories = gate.HistoryTable.new()
 
 // A page that has one entry for each of `ids`.
-fn page_of(pages: Int, total: Int, ids: [Int]) -> web.SendResult {
+pub fn page_of(pages: Int, total: Int, ids: [Int]) -> web.SendResult {
   entries = ids.map(id => `{"formula": "Pt", "method": "PBE", "energy": -6, "id": ` + "\"{id}\"}")
   web.reply(200, "\{\"pages\": {pages}, \"total\": {total}, \"entries\": [{entries.join(",")}]}")
 }
 
 // Reads a listing that takes exactly these replies, and returns its ids and gaps.
-fn read_from(replies: [web.SendResult]) -> (Text, List<Text>) {
+pub fn read_from(replies: [web.SendResult]) -> (Text, List<Text>) {
   var http = web.FakeHttp { replies }
   listed = with Http = edit http { Client.new(:a, "https://alloys.example").read_pair("Al") }
   expect http.sent.size == replies.size
@@ -57,96 +57,6 @@ test "a third element leaves a gap in a second reading too" {
 }
 
 test "an empty listing has no gap" { expect read_from([page_of(each(0, 1), 0, [])]) == ("", []) }
-
-test "a page that comes at the third try isn't a gap" {
-  expect read_from([web.reply(500), web.reply(429), page_of(1, 1, [1])]) == ("1", [])
-}
-
-test "a busy or failing database gets three tries, and no more" {
-  busy = web.reply(each(429, 500, 502, 503, 504))
-  expect read_from([busy, busy, page_of(1, 1, [1])]) == ("1", [])
-  expect read_from([busy, busy, busy]).1.size == 1
-}
-
-test "a database that asks for a minute's wait gets it, and one that asks for two leaves a gap" {
-  started = Clock.now()
-  expect read_from([web.reply(429, "", [("retry-after", "60")]), page_of(1, 1, [1])]) == ("1", [])
-  expect Clock.now() - started >= 60s
-  expect read_from([web.reply(429, "", [("retry-after", "120")])]).1.size == 1
-}
-
-fn asking_to_wait(figure: Str, status: u16 = 429) -> web.SendResult {
-  web.reply(status, "", [("retry-after", figure)])
-}
-
-test "each wait of up to 96 s is waited out" {
-  busy = asking_to_wait("96", each(429, 500, 502, 503, 504, 507))
-  started = Clock.now()
-  expect read_from([busy, busy, page_of(1, 1, [1])]) == ("1", [])
-  expect 192s <= Clock.now() - started < 193s
-}
-
-test "a longer wait ends the reading at any try, and its gap has the figure that was given" {
-  figure = each("97", "120.5", "100000", "99999999999999999999999")
-  failures = List.filled(each(0, 1, 2), web.reply(500))
-  expect read_from([page_of(3, 3, [1])] + failures + [asking_to_wait(figure)])
-    == ("1", ["page 2 onward, of 3: the database asked for a wait of {figure} s"])
-}
-
-test "a long wait leaves a gap in a second reading too" {
-  (ids, gaps) = read_from([page_of(2, 2, [1]), page_of(2, 2, [2]), asking_to_wait("120")])
-  expect ids == "1 2"
-  expect gaps == ["second reading, page 1 and any after it: the database asked for a wait of 120 s"]
-}
-
-test "a wait that's given as a date is kept to" {
-  // A test's clock starts just after 09:00 on this day.
-  expect read_from([asking_to_wait("Mon, 01 Mar 2027 09:01:00 GMT"), page_of(1, 1, [1])])
-    == ("1", [])
-  expect read_from([asking_to_wait("Mon, 01 Mar 2027 09:03:00 GMT")]).1
-    == ["page 1 and any after it: the database asked for a wait of 120 s"]
-}
-
-test "a date is measured by our clock if the answer's own can't be read" {
-  date = each("", "soon", "Mon, 01 Mar 2027 08:00:00 SAST")
-  busy = web.reply(429, "", [("retry-after", "Mon, 01 Mar 2027 09:03:00 GMT"), ("date", date)])
-  expect read_from([busy]).1 == ["page 1 and any after it: the database asked for a wait of 180 s"]
-}
-
-test "a wait doesn't make a refusal worth retrying, but holds for the next page" {
-  refusal = asking_to_wait("60", each(400, 403, 404, 408, 501, 599))
-  started = Clock.now()
-  (ids, gaps) = read_from([page_of(3, 3, [1]), refusal, page_of(3, 3, [3])])
-  expect ids == "1 3" and gaps is [gap] and gap.starts_with("page 2: ")
-  expect 60s <= Clock.now() - started < 61s
-}
-
-test "there's no wait after an answer that isn't an error, or whose figure is unreadable" {
-  answers: List<web.SendResult> = each(
-    [asking_to_wait("120", each(200, 302, 399))],
-    List.filled(3, asking_to_wait(each("soon", "-120"))),
-  )
-  started = Clock.now()
-  expect read_from([page_of(3, 3, [1])] + answers + [page_of(3, 3, [3])]).0 == "1 3"
-  expect Clock.now() - started < 2s
-}
-
-test "a timeout with no answer counts towards giving up, and no other failure does" {
-  (failure, is_silence): (web.SendResult, Bool) = each(
-    (:timed_out, true),
-    (:not_sent(:timed_out), true),
-    (:not_sent(:refused(:not_listening)), false),
-    (:lost(:no_response), false),
-    (:truncated(200, :timed_out), false),
-  )
-  var http = web.FakeHttp { replies: List.filled(9, failure) }
-  client = Client.new(:a, "https://alloys.example")
-  with Http = edit http {
-    for metal in ["Al", "V", "Ti"] { expect client.read_pair(metal).gaps.size == 1 }
-  }
-
-  expect http.sent.size == if is_silence { 6 } else { 9 }
-}
 
 test "a refusal or a redirect is a gap at once, even if it comes with a page" {
   empty_page = `{"pages": 1, "total": 0, "entries": []}`

@@ -1,5 +1,8 @@
 // Giving up on a database that never answers.
+import web
 import server/scenarios { FakeResponse, Peers, run_command }
+import ../database { Client }
+import ../gate { Histories }
 import ../main { with_databases }
 import ../samples { six_entries }
 import ./fakes { Scripted, empty_listing, pages_of, sound_pages }
@@ -7,6 +10,7 @@ import ./output { gaps_of, heading_of, provisional_pairs }
 
 with scenarios
 with Peers = Scripted {}
+with Histories = gate.HistoryTable.new()
 
 const no_answer = FakeResponse { delay_ms: 3_600_000 }
 
@@ -95,4 +99,21 @@ test "a database gets every try until two metals in a row have only timeouts, an
       }
     }
   })
+}
+
+test "a timeout with no answer counts towards giving up, and no other failure does" {
+  (failure, is_silence): (web.SendResult, Bool) = each(
+    (:timed_out, true),
+    (:not_sent(:timed_out), true),
+    (:not_sent(:refused(:not_listening)), false),
+    (:lost(:no_response), false),
+    (:truncated(200, :timed_out), false),
+  )
+  var http = web.FakeHttp { replies: List.filled(9, failure) }
+  client = Client.new(:a, "https://alloys.example")
+  with Http = edit http {
+    for metal in ["Al", "V", "Ti"] { expect client.read_pair(metal).gaps.size == 1 }
+  }
+
+  expect http.sent.size == if is_silence { 6 } else { 9 }
 }

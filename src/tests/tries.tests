@@ -1,5 +1,8 @@
 // How long a try lasts, and when a page gets another.
+import web
 import server/scenarios { FakeResponse, Peers, run_command }
+import ../database { page_of, read_from }
+import ../gate { Histories }
 import ../main { with_databases }
 import ../samples { Record, six_entries }
 import ./fakes { Fault, Scripted, Stocked, Struggling, pages_of, sound_pages }
@@ -7,6 +10,7 @@ import ./output { provisional_pairs }
 
 with scenarios
 with Peers = Scripted {}
+with Histories = gate.HistoryTable.new()
 
 test "a page gets 30 seconds" with Peers = Stocked { page_size: 2 } {
   (delay_ms, exit_code) = each((29_000, 0), (31_000, 1))
@@ -64,4 +68,16 @@ test "no page is lost that would come by its third try, however many retries cam
     Peers.begin(troubles + [none])
     expect run_command("Al V Ni Co") == untroubled
   })
+}
+
+// The rest try one database's client by itself, on exact replies.
+
+test "a page that comes at the third try isn't a gap" {
+  expect read_from([web.reply(500), web.reply(429), page_of(1, 1, [1])]) == ("1", [])
+}
+
+test "a busy or failing database gets three tries, and no more" {
+  busy = web.reply(each(429, 500, 502, 503, 504))
+  expect read_from([busy, busy, page_of(1, 1, [1])]) == ("1", [])
+  expect read_from([busy, busy, busy]).1.size == 1
 }

@@ -1,6 +1,9 @@
 // Keeping to the waits that a database asks for.
 import time
+import web
 import server/scenarios { FakeResponse, Peers, run_command }
+import ../database { page_of, read_from }
+import ../gate { Histories }
 import ../main { with_databases }
 import ../samples { six_entries }
 import ./fakes { Fault, Scripted, Struggling, asking_to_wait, empty_listing, pages_of, sound_pages }
@@ -8,6 +11,7 @@ import ./output { gaps_of, heading_of, provisional_pairs }
 
 with scenarios
 with Peers = Scripted {}
+with Histories = gate.HistoryTable.new()
 
 test "a wait that's asked for at the third try holds for the next page" {
   pages = pages_of(six_entries, 2)
@@ -181,4 +185,69 @@ test "no database is asked for anything while it wants to be left alone" (
     expect metals.all(metal => run.stdout.contains("Pt-{metal}: stable at Pt{metal}"))
     expect not run.stdout.contains("database B")
   })
+}
+
+// The rest try one database's client by itself, on exact replies.
+
+fn reply_with_wait(figure: Str, status: u16 = 429) -> web.SendResult {
+  web.reply(status, "", [("retry-after", figure)])
+}
+
+test "a database that asks for a minute's wait gets it, and one that asks for two leaves a gap" {
+  started = Clock.now()
+  expect read_from([web.reply(429, "", [("retry-after", "60")]), page_of(1, 1, [1])]) == ("1", [])
+  expect Clock.now() - started >= 60s
+  expect read_from([web.reply(429, "", [("retry-after", "120")])]).1.size == 1
+}
+
+test "each wait of up to 96 s is waited out" {
+  busy = reply_with_wait("96", each(429, 500, 502, 503, 504, 507))
+  started = Clock.now()
+  expect read_from([busy, busy, page_of(1, 1, [1])]) == ("1", [])
+  expect 192s <= Clock.now() - started < 193s
+}
+
+test "a longer wait ends the reading at any try, and its gap has the figure that was given" {
+  figure = each("97", "120.5", "100000", "99999999999999999999999")
+  failures = List.filled(each(0, 1, 2), web.reply(500))
+  expect read_from([page_of(3, 3, [1])] + failures + [reply_with_wait(figure)])
+    == ("1", ["page 2 onward, of 3: the database asked for a wait of {figure} s"])
+}
+
+test "a long wait leaves a gap in a second reading too" {
+  (ids, gaps) = read_from([page_of(2, 2, [1]), page_of(2, 2, [2]), reply_with_wait("120")])
+  expect ids == "1 2"
+  expect gaps == ["second reading, page 1 and any after it: the database asked for a wait of 120 s"]
+}
+
+test "a wait that's given as a date is kept to" {
+  // A test's clock starts just after 09:00 on this day.
+  expect read_from([reply_with_wait("Mon, 01 Mar 2027 09:01:00 GMT"), page_of(1, 1, [1])])
+    == ("1", [])
+  expect read_from([reply_with_wait("Mon, 01 Mar 2027 09:03:00 GMT")]).1
+    == ["page 1 and any after it: the database asked for a wait of 120 s"]
+}
+
+test "a date is measured by our clock if the answer's own can't be read" {
+  date = each("", "soon", "Mon, 01 Mar 2027 08:00:00 SAST")
+  busy = web.reply(429, "", [("retry-after", "Mon, 01 Mar 2027 09:03:00 GMT"), ("date", date)])
+  expect read_from([busy]).1 == ["page 1 and any after it: the database asked for a wait of 180 s"]
+}
+
+test "a wait doesn't make a refusal worth retrying, but holds for the next page" {
+  refusal = reply_with_wait("60", each(400, 403, 404, 408, 501, 599))
+  started = Clock.now()
+  (ids, gaps) = read_from([page_of(3, 3, [1]), refusal, page_of(3, 3, [3])])
+  expect ids == "1 3" and gaps is [gap] and gap.starts_with("page 2: ")
+  expect 60s <= Clock.now() - started < 61s
+}
+
+test "there's no wait after an answer that isn't an error, or whose figure is unreadable" {
+  answers: List<web.SendResult> = each(
+    [reply_with_wait("120", each(200, 302, 399))],
+    List.filled(3, reply_with_wait(each("soon", "-120"))),
+  )
+  started = Clock.now()
+  expect read_from([page_of(3, 3, [1])] + answers + [page_of(3, 3, [3])]).0 == "1 3"
+  expect Clock.now() - started < 2s
 }

@@ -8,15 +8,18 @@ pub type AtomCount = Int where 0 <= it <= 1_000_000
 
 pub data Formula { platinum: AtomCount, partner: AtomCount } where platinum + partner > 0
 
-pub table Problem | message: Str {
-  malformed       | "the formula isn't element symbols with whole-number counts"
-  too_many_atoms  | "the formula has over a million atoms of one metal"
+pub type Problem =
+  | malformed
+  | too_many_atoms
+  | third_element(symbol: Text)  // The first that's neither platinum nor its partner.
+
+pub fn Problem.message(self) -> Text {
+  match self {
+    :malformed => "the formula isn't element symbols with whole-number counts"
+    :too_many_atoms => "the formula has over a million atoms of one metal"
+    :third_element(symbol) => "the formula has another element, {symbol}"
+  }
 }
-
-// The first element of a formula that's neither platinum nor its partner.
-pub data ThirdElement { symbol: Text }
-
-pub fn ThirdElement.message(self) -> Text { "the formula has another element, {@symbol}" }
 
 pub fn Formula.atoms(self) -> Int { @platinum + @partner }
 
@@ -81,7 +84,7 @@ pub fn parse(text: Str, partner: Str) -> Formula {
   }
 
   // This comes last, so that a malformed "PT3Al" isn't said to have phosphorus.
-  if third_element is some(symbol) { fail ThirdElement { symbol } }
+  if third_element is some(symbol) { fail Problem.third_element(symbol) }
   Formula { platinum: platinum_atoms, partner: partner_atoms }
 }
 

@@ -11,7 +11,7 @@ test "a pure metal reduces to one atom" {
 test "a formula with a third element is refused, and the first is named" {
   (text, symbol) =
     each(("Pt2AlNi", "Ni"), ("PtO2", "O"), ("Ni", "Ni"), ("PAl", "P"), ("Pt O2 Al H", "O"))
-  expect parse(text, "Al") fails ThirdElement(third) and third.symbol == symbol
+  expect parse(text, "Al") fails Problem.third_element(third) and third == symbol
 }
 
 test "a malformed formula is refused" {
@@ -68,7 +68,7 @@ test "a formula's terms add up, however they're written" (first: Term, rest: Lis
   }))
 
   if atoms[2] > 0 {
-    expect parse(text, "Pd") fails ThirdElement { symbol: "P" }
+    expect parse(text, "Pd") fails Problem.third_element("P")
   } else {
     expect parse(text, "Pd") == Formula { platinum: atoms[0], partner: atoms[1] }
   }

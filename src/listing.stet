@@ -1,21 +1,14 @@
 // Collects what one database lists for one pair of metals, and notes all that couldn't be read.
 import json { Json }
-import ./formation { Database, Entry, Method, RawEnergy }
-import ./formula
+import ./decoding { Decoded, Identity, Record }
+import ./formation { Database, Entry }
 
 // `pages` and `total` count the pages and entries of the whole listing. Entries are decoded one at
 // a time, so that a bad one doesn't cost the rest of its page.
 pub data Page { pages: Size, total: Size, entries: List<json.RawJson> }
 pub Page is Json
 
-data Record is Json { id: Name, formula: Text, method: Name, energy: F64 }
-type Name = Text where not it.is_blank(), "can't be blank"
-type Electronvolts = Decimal(9)
-
-// A repeat is known by the fields that matter, since others, such as a timestamp, may vary.
-type Identity = decoded(id: Text, formula: Text, method: Text, energy_bits: u64) | undecoded(Text)
-
-fn Record.identity(self) -> Identity { :decoded(@id, @formula, @method, @energy.bits()) }
+data CalculationName { id: Text, method: Text }
 
 pub type Listing {
   pub readonly database: Database,
@@ -24,13 +17,14 @@ pub type Listing {
   pub readonly partner: Text,
   pub readonly page_count: Int = 0,  // How many pages have come.
   seen: Set<Identity> = Set(),
-  first_pages: Map<(Text, Text), Int> = Map(),  // The page that each id and method first came on.
+  first_pages: Map<CalculationName, Int> = Map(),  // The page that each first came on.
 }
   // So a repeat can be skipped: it was kept when it first came, or else it left a gap then.
   claim if @gaps.is_empty() {
     every identity in @seen {
       any record: Record {
-        record.identity() == identity and record.is_kept(@entries, @database, @partner)
+        Decoded.whole(record).identity() == identity
+          and is_kept(record, @entries, @database, @partner)
       }
     }
   }
@@ -61,77 +55,46 @@ pub fn Listing.add_page(edit self, number: Int, page: Page) {
       every i in 0..index { @accounts_for(page.entries[i]) }
     }
 
-    @add_entry(raw, number, index + 1)
+    @add_entry(raw, Position { page: number, entry: index + 1 })
   }
 }
 
 // Whether `raw` is readable, and is among the entries.
 pub spec fn Listing.accounts_for(self, raw: json.RawJson) -> Bool {
-  raw.decode<Record>() returns record and record.is_kept(@entries, @database, @partner)
+  raw.decode<Record>() returns record and is_kept(record, @entries, @database, @partner)
 }
 
-spec fn Record.is_kept(self, entries: [Entry], database: Database, partner: Str) -> Bool {
-  @entry(database, partner) returns entry and entries.has(entry)
+spec fn is_kept(record: Record, entries: [Entry], database: Database, partner: Str) -> Bool {
+  Decoded.whole(record).entry(database, partner) returns entry and entries.has(entry)
 }
 
-fn Listing.add_entry(edit self, raw: json.RawJson, page_number: Int, entry_number: Int) {
+// Where an entry came. Both count from 1.
+data Position { page: Int, entry: Int }
+
+fn Position.gap(self, reason: Str) -> Text { "page {@page}, entry {@entry}: {reason}" }
+
+fn Listing.add_entry(edit self, raw: json.RawJson, position: Position) {
   claim @gaps.size >= (old @gaps).size and (old @entries).is_prefix_of(@entries)
   claim if @gaps.is_empty() { @accounts_for(raw) }
 
-  {
-    record = raw.decode<Record>() catch e {
-      @seen.add(:undecoded(raw.text()))
-      fail e
-    }
+  decoded = decoding.decode(raw)
+  is_repeat = not @seen.add(decoded.identity())
+  if is_repeat and decoded is :whole(_) { return }  // A damaged one is a gap each time it comes.
 
-    if not @seen.add(record.identity()) { return }
-    @entries.push(record.entry(@database, @partner))
-
-    // An entry that's revised between pages counts twice, and so could make up for a missed one.
-    first_page = @first_pages.get_or_insert((record.id, record.method), page_number)
-    if first_page != page_number { fail Revised { first_page } }
-  } catch e {
-    reason: Text = match e {
-      json.Error(problem) => third_element_in(raw, @partner)?.message() else "{problem}"
-      formula.ThirdElement(third) => third.message()
-      formula.Problem(problem) => problem.message
-      EnergyOutOfRange(_) => "the energy isn't within a billion eV of zero"
-      Revised(revised) => {
-        "it differs from the one with its id and method on page {revised.first_page}"
-      }
-    }
-
-    @gaps.push("page {page_number}, entry {entry_number}: {reason}")
-  }
-}
-
-type EnergyOutOfRange {}
-type Revised { first_page: Int }
-
-data FormulaField is Json { formula: Text }
-
-// A third element is named even if the rest of its entry, such as the energy, can't be decoded.
-fn third_element_in(raw: json.RawJson, partner: Str) -> formula.ThirdElement? {
-  _ = formula.parse(raw.decode<FormulaField>().formula, partner) catch e {
-    if e is formula.ThirdElement(third) { return third }
+  entry = decoded.entry(@database, @partner) catch fault {
+    @gaps.push(position.gap(fault.message()))
+    return
   }
 
-  none
+  name = CalculationName { id: entry.id, method: entry.method.name }
+  @entries.push(entry)
+  @note_revision(name, position)
 }
 
-fn Record.entry(self, database: Database, partner: Str) -> Entry {
-  claim if succeeds {
-    formula.parse(@formula, partner) returns cell
-      and raw_energy(@energy) is some(energy)
-      and result == Entry.new(@id, Method { database, name: @method }, cell, energy)
+// An entry that's revised between pages counts twice, and so could make up for a missed one.
+fn Listing.note_revision(edit self, take name: CalculationName, position: Position) {
+  first_page = @first_pages.get_or_insert(name, position.page)
+  if first_page != position.page {
+    @gaps.push(position.gap("it differs from the one with its id and method on page {first_page}"))
   }
-
-  cell = formula.parse(@formula, partner)
-  energy = raw_energy(@energy) else fail EnergyOutOfRange {}
-  Entry.new(@id, Method { database, name: @method }, cell, energy)
-}
-
-fn raw_energy(electronvolts: F64) -> RawEnergy? {
-  rounded = try Electronvolts.from_float(electronvolts, :half_even)
-  RawEnergy.of(rounded.units)
 }

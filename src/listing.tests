@@ -1,3 +1,6 @@
+import ./formation { Method }
+import ./formula
+
 const good = `{"id": "b-1", "formula": "Al2Pt6", "method": "PBE", "energy": -49.25}`
 
 // A listing that has had only its page 4, whose entries are these JSON values.
@@ -58,14 +61,4 @@ test "an unreadable entry that's repeated counts once, and is a gap again if a f
   listing = listing_from_json([bad, bad])
   expect listing.received() == 1 and listing.gaps[0].starts_with("page 4, entry 1: ")
   expect listing.gaps.size == gap_count
-}
-
-test raw_energy {
-  -6.0564518299999995 => -6_056_451_830
-  1e9                 => 1_000_000_000_000_000_000
-  -1e9                => -1_000_000_000_000_000_000
-  1000000000.001      => none
-  1.4e-9              => 1
-  1.6e-9              => 2
-  1e-12               => 0
 }

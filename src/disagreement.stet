@@ -10,21 +10,13 @@ part proofs/disagreement
 pub data Comparison {
   combined: Verdict,
   by_method: List<Verdict>,  // Each method that calculated this composition has one.
-  is_disputed: Bool,
+  dispute: Dispute?,
 } where by_method.size > 0
 
-// Whether a method would give another verdict by itself. That can happen to a composition that
-// only one method has, if other methods' alloys pull the line beneath it.
-pub fn Comparison.is_about_stability(self) -> Bool {
-  @by_method.any(own => own.is_stable() != @combined.is_stable())
-}
+// What methods differ in. If it's both, it counts as the verdict.
+pub type Dispute = verdict | energy(spread: i128)
 
-// The widest gap between two methods' formation energies, in nano-electronvolts per atom. The
-// combined verdict has the lowest of them.
-pub fn Comparison.spread(self) -> i128 {
-  heights = @by_method.map(own => own.lowest.height_above(@combined.lowest))
-  heights.max() else panic("some method calculated it")
-}
+pub fn Comparison.is_disputed(self) -> Bool { @dispute is not none }
 
 // `combined` has the verdicts of all the calculations together, and `tolerance` is the widest
 // spread that still counts as agreement.
@@ -55,7 +47,7 @@ pub fn compare(
 
   // What's reported is a real disagreement.
   claim every comparison in result {
-    comparison.is_disputed
+    comparison.is_disputed()
       == any own in comparison.by_method { not agrees(own, comparison.combined, tolerance) }
   }
 
@@ -75,19 +67,30 @@ pub fn compare(
 
     by_method =
       by_composition.swap_remove(verdict.composition()) else panic("some method calculated it")
-    var comparison = Comparison { combined: verdict, by_method, is_disputed: false }
-    comparison.is_disputed = comparison.differs(tolerance)
-    found.push(comparison)
+    dispute = dispute_of(verdict, by_method, tolerance)
+    found.push(Comparison { combined: verdict, by_method, dispute })
   }
 
   proof undercuts_are_reported(found, combined, calculations, tolerance)
   found
 }
 
-fn Comparison.differs(self, tolerance: i128) -> Bool {
-  claim result == any own in @by_method { not agrees(own, @combined, tolerance) }
+fn dispute_of(combined: Verdict, by_method: [Verdict], tolerance: i128) -> Dispute? {
+  claim (result is not none) == any own in by_method { not agrees(own, combined, tolerance) }
 
-  @is_about_stability() or @spread() > tolerance
+  // This can happen to a composition that only one method has, if other methods' alloys pull the
+  // line beneath it.
+  if by_method.any(own => own.is_stable() != combined.is_stable()) { return :verdict }
+
+  widest = spread(combined, by_method)
+  if widest > tolerance { :energy(widest) } else { none }
+}
+
+// The widest gap between two methods' formation energies, in nano-electronvolts per atom. The
+// combined verdict has the lowest of them.
+fn spread(combined: Verdict, by_method: [Verdict]) -> i128 {
+  heights = by_method.map(own => own.lowest.height_above(combined.lowest))
+  heights.max() else panic("some method calculated it")
 }
 
 // Returns the verdicts that each method gives by itself.
@@ -186,6 +189,6 @@ spec fn is_undercut(
 
 spec fn is_reported(composition: Formula, found: [Comparison]) -> Bool {
   any each in found {
-    each.is_disputed and each.combined.composition() == composition
+    each.is_disputed() and each.combined.composition() == composition
   }
 }

@@ -11,8 +11,12 @@ fn disagreements_in(rows: [(Str, Str, CellEnergy)], tolerance: Int) -> List<(Tex
   })
 
   comparisons = compare(calculations, stability.verdicts(calculations), tolerance)
-  comparisons.filter(found => found.is_disputed).map(found => {
-    (found.combined.composition().name("Al"), found.is_about_stability(), found.spread())
+  comparisons.filter(found => found.is_disputed()).map(found => {
+    (
+      found.combined.composition().name("Al"),
+      found.dispute is some(:verdict),
+      spread(found.combined, found.by_method),
+    )
   })
 }
 
@@ -109,7 +113,7 @@ test "disagreements match a search of each method's own plot" (
 
   calculations = samples.map(sample => sample.calculation())
   found = compare(calculations, stability.verdicts(calculations), tolerance)
-  disputes = found.filter(comparison => comparison.is_disputed)
+  disputes = found.filter(comparison => comparison.is_disputed())
   var rows = List<(Int, Text, Bool)>()
   for own in disputes.flat_map(disputed => disputed.by_method) {
     cell = own.composition()

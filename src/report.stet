@@ -108,19 +108,19 @@ fn verdicts(found: Survey) -> Text {
 }
 
 fn disagreements(found: Survey) -> Text {
-  claim if found.comparisons.any(comparison => comparison.is_disputed) {
+  claim if found.comparisons.any(comparison => comparison.is_disputed()) {
     any unicode.format_table(cells, _) returned written {
       shows_all(cells, disputed_sides(found.comparisons), found) and result.ends_with(written)
     }
   }
 
-  if not found.comparisons.any(comparison => comparison.is_disputed) { return "" }
+  if not found.comparisons.any(comparison => comparison.is_disputed()) { return "" }
 
   var rows: List<List<Text>> = [
     ["Alloy", "Differs in", "Formation", "Above line", "Verdict", "Lowest entry"],
   ]
   for at, comparison in found.comparisons {
-    if not comparison.is_disputed { continue }
+    if not comparison.is_disputed() { continue }
 
     subject = subject_text(comparison)
     for side, own in comparison.by_method {
@@ -146,7 +146,11 @@ fn disagreements(found: Survey) -> Text {
 }
 
 spec fn disputed_sides(comparisons: [Comparison]) -> [Verdict] {
-  comparisons.flat_map(comparison => if comparison.is_disputed { comparison.by_method } else { [] })
+  comparisons.flat_map(comparison => if comparison.is_disputed() {
+    comparison.by_method
+  } else {
+    []
+  })
 }
 
 fn unmeasured(found: Survey) -> Text {
@@ -172,12 +176,10 @@ pub fn gap_lines(found: Survey) -> List<Text> {
 
 // What the methods differ in, if anything.
 pub fn subject_text(comparison: Comparison) -> Text {
-  if not comparison.is_disputed {
-    ""
-  } else if comparison.is_about_stability() {
-    "verdict"
-  } else {
-    "energy, by {difference_text(comparison.spread())}"
+  match comparison.dispute {
+    none => ""
+    some(:verdict) => "verdict"
+    some(:energy(spread)) => "energy, by {difference_text(spread)}"
   }
 }
 

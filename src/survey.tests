@@ -14,7 +14,7 @@ test "an alloy with no pure metals is set aside, and doesn't make the verdicts p
 test "each method's own verdict is kept, even where they agree" {
   found = survey_of("Al", aluminium_a, aluminium_b)
   expect found.comparisons.map(comparison => comparison.combined) == found.verdicts
-  expect found.comparisons.map(comparison => (comparison.by_method.size, comparison.is_disputed))
+  expect found.comparisons.map(comparison => (comparison.by_method.size, comparison.is_disputed()))
     == [(2, false), (2, true), (2, true), (1, false)]
 }
 

@@ -25,14 +25,17 @@ pub fn heading(found: Survey) -> Text {
     else => ends_with_note(result, "; {found.unmeasured.size} entries not measured", found)
   }
 
-  stable = found.verdicts.filter(verdict => verdict.is_stable())
-  names = stable.map(verdict => verdict.composition().name(found.partner))
-  summary: Text = if found.verdicts.is_empty() {
+  stable_names = found.comparisons.filter_map(comparison => {
+    verdict = comparison.combined
+    if verdict.is_stable() { verdict.composition().name(found.partner) } else { none }
+  })
+
+  summary: Text = if found.comparisons.is_empty() {
     "no alloy could be measured"
-  } else if stable.is_empty() {
+  } else if stable_names.is_empty() {
     "only the pure metals are stable"
   } else {
-    "stable at {names.join(", ")}"
+    "stable at {stable_names.join(", ")}"
   }
 
   note = unmeasured_note(found.unmeasured.size)
@@ -81,18 +84,19 @@ spec fn shows_all(rows: [List<Text>], shown: [Verdict], found: Survey) -> Bool {
 }
 
 fn verdicts(found: Survey) -> Text {
-  claim found.verdicts.is_empty() or any unicode.format_table(cells, _) returned written {
-    shows_all(cells, found.verdicts, found) and result.starts_with(written)
+  claim found.comparisons.is_empty() or any unicode.format_table(cells, _) returned written {
+    shows_all(cells, found.verdicts(), found) and result.starts_with(written)
   }
 
-  if found.verdicts.is_empty() { return "" }
+  if found.comparisons.is_empty() { return "" }
 
   var rows: List<List<Text>> = [
     ["Alloy", "% Pt", "Formation", "Above line", "Verdict", "Separates into", "Lowest entry"],
   ]
-  for at, verdict in found.verdicts {
-    invariant shows_all(rows, found.verdicts[..at], found)
+  for at, comparison in found.comparisons {
+    invariant shows_all(rows, found.verdicts()[..at], found)
 
+    verdict = comparison.combined
     rows.push([
       verdict.composition().name(found.partner),
       "{hull.platinum_share(verdict.composition())}",

@@ -124,7 +124,7 @@ fn all_notes(pairs: [Survey]) -> List<Note> {
 }
 
 spec fn lacks_something(pair: Survey) -> Bool {
-  pair.gaps.size > 0 or pair.unmeasured.size > 0 or pair.verdicts.size == 0
+  pair.gaps.size > 0 or pair.unmeasured.size > 0 or pair.comparisons.size == 0
 }
 
 const csv_header: List<Text> = [

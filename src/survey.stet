@@ -7,10 +7,13 @@ import ./stability { Calculation, Verdict }
 
 pub data Survey {
   partner: Text,
-  verdicts: List<Verdict>,
-  comparisons: List<Comparison>,  // One for each verdict.
+  comparisons: List<Comparison>,  // One for each measured composition, with its verdict.
   unmeasured: List<Entry>,        // Alloys whose method lacks one of the pure metals.
   gaps: List<Text>,
+}
+
+pub spec fn Survey.verdicts(self) -> [Verdict] {
+  @comparisons.map(comparison => comparison.combined)
 }
 
 // Whatever is missing could be a lower alloy or a lower pure metal, so it puts every verdict in
@@ -19,7 +22,7 @@ pub fn Survey.is_provisional(self) -> Bool { not @gaps.is_empty() }
 
 // Whether the pair may have a good alloy that a shortlist can't show.
 pub fn Survey.is_incomplete(self) -> Bool {
-  @is_provisional() or not @unmeasured.is_empty() or @verdicts.is_empty()
+  @is_provisional() or not @unmeasured.is_empty() or @comparisons.is_empty()
 }
 
 pub fn combine(partner: Str, a: Listing, b: Listing, tolerance: i128) -> Survey {
@@ -27,21 +30,16 @@ pub fn combine(partner: Str, a: Listing, b: Listing, tolerance: i128) -> Survey 
 
   // What's claimed of `stability.verdicts` and `disagreement.compare` holds for all that could be
   // measured in both listings.
-  spec alloys = measure(all_entries(a, b))
-  claim result.verdicts == stability.verdicts(alloys.calculations)
-  claim result.comparisons == disagreement.compare(alloys.calculations, result.verdicts, tolerance)
+  spec alloys = measure(a.entries + b.entries)
+  claim result.verdicts() == stability.verdicts(alloys.calculations)
+  claim result.comparisons
+    == disagreement.compare(alloys.calculations, result.verdicts(), tolerance)
   claim result.unmeasured == alloys.unmeasured
 
-  Alloys { calculations, unmeasured } = measure(all_entries(a, b))
+  Alloys { calculations, unmeasured } = measure(a.entries + b.entries)
   verdicts = stability.verdicts(calculations)
   comparisons = disagreement.compare(calculations, verdicts, tolerance)
-  Survey { partner, verdicts, comparisons, unmeasured, gaps: labeled_gaps(a) + labeled_gaps(b) }
-}
-
-fn all_entries(a: Listing, b: Listing) -> List<Entry> {
-  claim result == a.entries + b.entries
-
-  a.entries + b.entries
+  Survey { partner, comparisons, unmeasured, gaps: labeled_gaps(a) + labeled_gaps(b) }
 }
 
 data Alloys { calculations: List<Calculation>, unmeasured: List<Entry> }

@@ -1,9 +1,13 @@
 import ./samples { Row, aluminium_a, aluminium_b, pure_metals, survey_of }
 
+fn verdicts_of(a: [Row], b: [Row]) -> List<Verdict> {
+  survey_of("Al", a, b).comparisons.map(comparison => comparison.combined)
+}
+
 test "a method with far lower raw energies doesn't take over the line" {
-  found = survey_of("Al", aluminium_a, aluminium_b)
-  expect found.verdicts.map(verdict => verdict.is_stable()) == [true, false, true, false]
-  expect found.verdicts.all(verdict => verdict.lowest.method.name == "PBE")
+  verdicts = verdicts_of(aluminium_a, aluminium_b)
+  expect verdicts.map(verdict => verdict.is_stable()) == [true, false, true, false]
+  expect verdicts.all(verdict => verdict.lowest.method.name == "PBE")
 }
 
 test "an alloy with no pure metals is set aside, and doesn't make the verdicts provisional" {
@@ -13,7 +17,6 @@ test "an alloy with no pure metals is set aside, and doesn't make the verdicts p
 
 test "each method's own verdict is kept, even where they agree" {
   found = survey_of("Al", aluminium_a, aluminium_b)
-  expect found.comparisons.map(comparison => comparison.combined) == found.verdicts
   expect found.comparisons.map(comparison => (comparison.by_method.size, comparison.is_disputed()))
     == [(2, false), (2, true), (2, true), (1, false)]
 }
@@ -52,7 +55,7 @@ test "where a method puts its zero of energy changes no finding" (
 test "the first entry wins a tie, with database A before B" {
   rows =
     pure_metals("Al") + [("PBE", "Pt2Al2", -22.0), ("PBE", "PtAl", -11.0), ("PBE", "Pt3Al3", -33.0)]
-  expect survey_of("Al", rows, rows).verdicts is [verdict]
+  expect verdicts_of(rows, rows) is [verdict]
     and verdict.lowest.id == "e3"
     and verdict.lowest.method.database == :a
 }

@@ -2,10 +2,10 @@
 import json { Json }
 import ./formation { Database, Entry, Method, RawEnergy }
 import ./formula { Formula }
+import ./units
 
 pub data Record is Json { id: Name, formula: Text, method: Name, energy: F64 }
 type Name = Text where not it.is_blank(), "can't be blank"
-type Electronvolts = Decimal(9)
 
 // A value whose fields don't make a `Record`. Its formula is empty unless that field is sound.
 pub data Damaged { json_text: Text, formula: Text, problem: json.Error }
@@ -80,6 +80,5 @@ fn parsed(text: Str, partner: Str) -> Parsed {
 }
 
 fn raw_energy(electronvolts: F64) -> RawEnergy? {
-  rounded = try Electronvolts.from_float(electronvolts, :half_even)
-  RawEnergy.of(rounded.units)
+  RawEnergy.of(try units.from_electronvolts(electronvolts))
 }

@@ -3,6 +3,7 @@ import ./formation { Method }
 import ./formula { Formula }
 import ./hull { Point }
 import ./stability { Calculation, Verdict }
+import ./units { Nanoelectronvolts }
 
 part proofs/disagreement
 
@@ -14,7 +15,7 @@ pub data Comparison {
 } where by_method.size > 0
 
 // What methods differ in. If it's both, it counts as the verdict.
-pub type Dispute = verdict | energy(spread: i128)
+pub type Dispute = verdict | energy(spread: Nanoelectronvolts)
 
 pub fn Comparison.is_disputed(self) -> Bool { @dispute is not none }
 
@@ -23,7 +24,7 @@ pub fn Comparison.is_disputed(self) -> Bool { @dispute is not none }
 pub fn compare(
   calculations: [Calculation],
   combined: [Verdict],
-  tolerance: i128,
+  tolerance: Nanoelectronvolts,
 ) -> List<Comparison> {
   proved require stability.has_one_for_each_composition(combined, calculations)
   proved require every verdict in combined { stability.is_lowest(verdict.lowest, calculations) }
@@ -75,7 +76,7 @@ pub fn compare(
   found
 }
 
-fn dispute_of(combined: Verdict, by_method: [Verdict], tolerance: i128) -> Dispute? {
+fn dispute_of(combined: Verdict, by_method: [Verdict], tolerance: Nanoelectronvolts) -> Dispute? {
   claim (result is not none) == any own in by_method { not agrees(own, combined, tolerance) }
 
   // This can happen to a composition that only one method has, if other methods' alloys pull the
@@ -86,9 +87,9 @@ fn dispute_of(combined: Verdict, by_method: [Verdict], tolerance: i128) -> Dispu
   if widest > tolerance { :energy(widest) } else { none }
 }
 
-// The widest gap between two methods' formation energies, in nano-electronvolts per atom. The
-// combined verdict has the lowest of them.
-fn spread(combined: Verdict, by_method: [Verdict]) -> i128 {
+// The widest gap between two methods' formation energies. The combined verdict has the lowest of
+// them.
+fn spread(combined: Verdict, by_method: [Verdict]) -> Nanoelectronvolts {
   heights = by_method.map(own => own.lowest.height_above(combined.lowest))
   heights.max() else panic("some method calculated it")
 }

@@ -2,6 +2,7 @@
 // method. Raw energies are private to this module, so no other code can compare them.
 import ./formula { Formula }
 import ./hull { CellEnergy }
+import ./units { Nanoelectronvolts }
 
 pub table Database | label: Str {
   a                | "A"
@@ -13,7 +14,7 @@ pub data Method { database: Database, name: Text }
 
 pub fn Method.label(self) -> Text { "{@database.label}/{@name}" }
 
-// In nano-electronvolts, so up to a billion electronvolts either side of zero.
+// These are `Nanoelectronvolts` that fit in an Int: up to a billion eV either side of zero.
 pub type RawEnergy = Int where -1_000_000_000_000_000_000 <= it <= 1_000_000_000_000_000_000
 
 // One calculation in a database. Its energy is that of the whole cell.
@@ -60,7 +61,9 @@ pub fn formation_energies(entries: [Entry]) -> List<CellEnergy?> {
 }
 
 fn Entry.measure(self, platinum: RawEnergy, partner: RawEnergy) -> CellEnergy {
-  i128(@energy) - i128(platinum) * @cell.platinum - i128(partner) * @cell.partner
+  Nanoelectronvolts(@energy)
+    - Nanoelectronvolts(platinum) * @cell.platinum
+    - Nanoelectronvolts(partner) * @cell.partner
 }
 
 spec fn is_measured_fairly(entries: [Entry], entry: Entry, measured: CellEnergy?) -> Bool {

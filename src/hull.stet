@@ -3,12 +3,13 @@
 // A point keeps its whole cell's atoms and energy, and points are compared by cross-multiplying.
 // So nothing is rounded before a verdict, and a point that's exactly on the line is found there.
 import ./formula { Formula }
+import ./units { Nanoelectronvolts, Percent }
 
 part proofs/hull
 
-// In nano-electronvolts. The range keeps a product with two atom counts inside an i128.
-pub type CellEnergy = i128 where -max_cell_energy <= it <= max_cell_energy
-const max_cell_energy: i128 = 4_000_000_000_000_000_000_000_000
+// A whole cell's energy. The range keeps a product with two atom counts inside an i128.
+pub type CellEnergy = Nanoelectronvolts where -max_cell_energy <= it <= max_cell_energy
+const max_cell_energy: Nanoelectronvolts = 4_000_000_000_000_000_000_000_000
 
 pub data Point { cell: Formula, energy: CellEnergy }
 
@@ -25,7 +26,7 @@ pub fn span(left: Point, right: Point) -> Int {
 // `span(left, right)` cells of `point` have the same atoms as `span(point, right)` cells of `left`
 // and `span(left, point)` cells of `right`. Returns how much more energy they have than that
 // mixture, which is positive if `point` is above the straight line through the other two.
-pub fn excess(point: Point, left: Point, right: Point) -> i128 {
+pub fn excess(point: Point, left: Point, right: Point) -> Nanoelectronvolts {
   point.energy * span(left, right)
     - left.energy * span(point, right)
     - right.energy * span(left, point)
@@ -56,9 +57,9 @@ pub proof fn excess_is_energy_released(
   )
 }
 
-// Returns the height of `point` above the line through the other two, in nano-electronvolts per
-// atom. It's rounded up, so that a point that's above the line never has a distance of 0.
-pub fn distance(point: Point, left: Point, right: Point) -> i128 {
+// Returns the height of `point` above the line through the other two. It's rounded up, so that a
+// point that's above the line never has a distance of 0.
+pub fn distance(point: Point, left: Point, right: Point) -> Nanoelectronvolts {
   require span(left, right) > 0
   claim is_height(result, point, left, right)
 
@@ -84,8 +85,6 @@ pub proof fn height_is_energy_released(height: Int, point: Point, left: Point, r
     == left_cells * left.cell.partner + right_cells * right.cell.partner
   claim (height - 1) * cells * point.cell.atoms() < released <= height * cells * point.cell.atoms()
 }
-
-pub type Percent = Decimal(1)
 
 // The share of platinum as it's printed, which is what a shortlist's limits go by.
 pub fn platinum_share(composition: Formula) -> Percent {

@@ -13,20 +13,20 @@ import tasks
 import ./database
 import ./elements { Partner }
 import ./gate { Histories }
-import ./hull { Percent }
 import ./report
 import ./shortlist { Criteria }
 import ./shortlist_report
 import ./survey { Survey }
+import ./units { Millielectronvolts, Percent }
 
 // Finds the stable alloys of platinum with each METAL, such as Al, from the databases at
 // DATABASE_A_URL and DATABASE_B_URL.
 data Options {
   partners: Partners,
   // methods disagree if they're further apart than this, in meV per atom
-  tolerance: Tolerance = 25,
+  tolerance: EnergyLimit = 25,
   // print one ranked list of the alloys that some method puts this near its line, in meV per atom
-  shortlist: Tolerance?,
+  shortlist: EnergyLimit?,
   min_pt: Share?,  // leave alloys with less platinum than this off the shortlist
   max_pt: Share?,  // leave alloys with more platinum than this off the shortlist
   // give methods with the same name one vote on the shortlist, for an alloy only if none is against
@@ -50,7 +50,7 @@ Options is cli.Cli {
 // Returns none unless a shortlist was asked for.
 fn Options.criteria(self) -> Criteria? {
   Criteria {
-    max_distance: (try @shortlist).units,
+    max_distance: units.from_millielectronvolts(try @shortlist),
     min_platinum: @min_pt else 0,
     max_platinum: @max_pt else 100,
     vote_by_name: @vote_by_name,
@@ -59,9 +59,7 @@ fn Options.criteria(self) -> Criteria? {
 
 type Partners = List<Partner> where it.size > 0
 
-// With six places, its units are the nano-electronvolts that energies are held in.
-type Millielectronvolts = Decimal(6)
-type Tolerance = Millielectronvolts where it >= 0, "can't be negative"
+type EnergyLimit = Millielectronvolts where it >= 0, "can't be negative"
 type Share = Percent where 0 <= it <= 100, "must be from 0 to 100"
 
 table Exit    | code: u8 {
@@ -98,7 +96,8 @@ fn report_pairs(a: database.Client, b: database.Client, options: Options) -> Exi
   var exit = Exit.complete, pairs = List<Survey>()
   for i, partner in Set.of(options.partners).keys() {
     (from_a, from_b) = tasks.all(() => a.read_pair(partner), () => b.read_pair(partner))
-    found = survey.combine(partner, from_a, from_b, options.tolerance.units)
+    found =
+      survey.combine(partner, from_a, from_b, units.from_millielectronvolts(options.tolerance))
     if found.is_provisional() { exit = :provisional }
 
     if options.shortlist is none {

@@ -4,13 +4,12 @@ import printf
 import unicode
 import ./disagreement { Comparison }
 import ./formula { Formula }
-import ./hull { Percent }
+import ./hull
 import ./stability { Product, Verdict }
 import ./survey { Survey }
+import ./units { Nanoelectronvolts }
 
-type Millielectronvolts = Decimal(1)
-
-pub const units = "Energies are in meV per atom, and percentages are of atoms.\n"
+pub const units_note = "Energies are in meV per atom, and percentages are of atoms.\n"
 
 pub fn text(found: Survey) -> Text {
   sections = [heading(found), verdicts(found), disagreements(found), unmeasured(found), gaps(found)]
@@ -108,7 +107,7 @@ fn verdicts(found: Survey) -> Text {
     ])
   }
 
-  unicode.format_table(rows, [:left, :right, :right, :right]) + units
+  unicode.format_table(rows, [:left, :right, :right, :right]) + units_note
 }
 
 fn disagreements(found: Survey) -> Text {
@@ -207,14 +206,11 @@ pub fn distance_text(verdict: Verdict) -> Text {
 }
 
 // For a difference that's above zero, which 0.0 would deny.
-fn difference_text(nanoelectronvolts: i128) -> Text {
-  rounded = millielectronvolts(nanoelectronvolts)
+fn difference_text(energy: Nanoelectronvolts) -> Text {
+  rounded = units.to_rounded_millielectronvolts(energy)
   if rounded == 0 { "<0.1" } else { "{rounded}" }
 }
 
-pub fn energy_text(nanoelectronvolts: i128) -> Text { "{millielectronvolts(nanoelectronvolts)}" }
-
-fn millielectronvolts(nanoelectronvolts: i128) -> Millielectronvolts {
-  Millielectronvolts.from_ratio(Int(nanoelectronvolts), 1_000_000, :half_even)
-    else panic("the quotient is smaller than the energy")
+pub fn energy_text(energy: Nanoelectronvolts) -> Text {
+  "{units.to_rounded_millielectronvolts(energy)}"
 }

@@ -2,13 +2,13 @@
 // together.
 import ./disagreement { Comparison }
 import ./formula { Formula }
-import ./hull { Percent }
+import ./hull
 import ./stability { Verdict }
 import ./survey { Survey }
+import ./units { Nanoelectronvolts, Percent }
 
-// `max_distance` is in nano-electronvolts per atom.
 pub data Criteria {
-  max_distance: i128,
+  max_distance: Nanoelectronvolts,
   min_platinum: Percent = 0,
   max_platinum: Percent = 100,
   vote_by_name: Bool = false,  // Whether methods with the same name share one vote.
@@ -92,7 +92,7 @@ pub data Candidate {
   pair: read Survey,
   comparison: read Comparison,
   support: Support,
-  worst_distance: i128,  // By any method's own line.
+  worst_distance: Nanoelectronvolts,  // By any method's own line.
 }
 
 pub fn Candidate.composition(self) -> Formula { @comparison.combined.composition() }
@@ -158,6 +158,6 @@ fn Candidate.comes_before(self, other: Candidate) -> Bool {
 }
 
 // Lower is better.
-fn Candidate.standing(self) -> (Int, Int, i128) {
+fn Candidate.standing(self) -> (Int, Int, Nanoelectronvolts) {
   (@support.votes_against(), -@support.votes_for, @worst_distance)
 }

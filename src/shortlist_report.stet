@@ -6,9 +6,7 @@ import ./report
 import ./shortlist { Candidate, Criteria }
 import ./stability { Verdict }
 import ./survey { Survey }
-
-// With six places, its units are the nano-electronvolts that distances are held in.
-type Millielectronvolts = Decimal(6)
+import ./units
 
 pub fn text(pairs: [Survey], criteria: Criteria) -> Text {
   claim result.starts_with(heading(shortlist.rank(pairs, criteria).size, pairs))
@@ -66,7 +64,7 @@ fn ranking(listed: [Candidate]) -> Text {
     ])
   }
 
-  "\n" + unicode.format_table(rows, [:right, :left, :right, :left, :right]) + report.units
+  "\n" + unicode.format_table(rows, [:right, :left, :right, :left, :right]) + report.units_note
 }
 
 // Whether the rows under the header give these alloys' verdicts, in order, and no others.
@@ -183,7 +181,7 @@ fn method_row(
 }
 
 fn full_distance_text(verdict: Verdict) -> Text {
-  "{Millielectronvolts.units(Int(verdict.distance()))}"
+  "{units.to_millielectronvolts(verdict.distance())}"
 }
 
 // Replaces control characters and drops direction marks, so that an entry reads as in its report.

@@ -1,7 +1,8 @@
 // Gives each alloy composition a verdict, from its lowest formation energy.
 import ./formation { Method }
 import ./formula { Formula }
-import ./hull { Percent, Point }
+import ./hull { Point }
+import ./units { Nanoelectronvolts, Percent }
 
 part proofs/stability
 
@@ -10,13 +11,16 @@ pub data Calculation { id: Text, method: Method, point: Point } where point.cell
 
 pub fn Calculation.composition(self) -> Formula { @point.cell.reduced() }
 
-// In nano-electronvolts, rounded down.
-pub fn Calculation.energy_per_atom(self) -> i128 { @point.energy.floor_div(@point.cell.atoms()) }
+// It's rounded down.
+pub fn Calculation.energy_per_atom(self) -> Nanoelectronvolts {
+  @point.energy.floor_div(@point.cell.atoms())
+}
 
-// In nano-electronvolts per atom. It's rounded up, so it's over a limit exactly when the true
-// height is.
-pub fn Calculation.height_above(self, other: Calculation) -> i128 {
-  claim every limit: i128 { (result <= limit) == is_within(@point, other.point, limit) }
+// It's rounded up, so it's over a limit exactly when the true height is.
+pub fn Calculation.height_above(self, other: Calculation) -> Nanoelectronvolts {
+  claim every limit: Nanoelectronvolts {
+    (result <= limit) == is_within(@point, other.point, limit)
+  }
 
   difference = @point.energy * other.point.cell.atoms() - other.point.energy * @point.cell.atoms()
   -(-difference).floor_div(@point.cell.atoms() * other.point.cell.atoms())
@@ -29,8 +33,8 @@ fn Calculation.is_lower(self, other: Calculation) -> Bool {
 // `share` is of the alloy's atoms.
 pub data Product { composition: Formula, share: Percent }
 
-// `distance` is the height above the line, in nano-electronvolts per atom.
-pub data Separation { distance: i128, left: Product, right: Product }
+// `distance` is the height above the line.
+pub data Separation { distance: Nanoelectronvolts, left: Product, right: Product }
 
 pub data Verdict { lowest: Calculation, separation: Separation? }
 
@@ -38,8 +42,8 @@ pub fn Verdict.composition(self) -> Formula { @lowest.composition() }
 
 pub fn Verdict.is_stable(self) -> Bool { @separation is none }
 
-// The height above the line, in nano-electronvolts per atom.
-pub fn Verdict.distance(self) -> i128 { @separation?.distance else 0 }
+// The height above the line.
+pub fn Verdict.distance(self) -> Nanoelectronvolts { @separation?.distance else 0 }
 
 // Every method's pure metals are at zero, since that's what its alloys were measured from.
 const pure_platinum = Point { cell: Formula { platinum: 1, partner: 0 }, energy: 0 }

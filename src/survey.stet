@@ -4,6 +4,7 @@ import ./formation { Entry }
 import ./hull { CellEnergy, Point }
 import ./listing { Listing }
 import ./stability { Calculation, Verdict }
+import ./units { Nanoelectronvolts }
 
 pub data Survey {
   partner: Text,
@@ -25,7 +26,7 @@ pub fn Survey.is_incomplete(self) -> Bool {
   @is_provisional() or not @unmeasured.is_empty() or @comparisons.is_empty()
 }
 
-pub fn combine(partner: Str, a: Listing, b: Listing, tolerance: i128) -> Survey {
+pub fn combine(partner: Str, a: Listing, b: Listing, tolerance: Nanoelectronvolts) -> Survey {
   claim result.is_provisional() == (a.gaps.size > 0 or b.gaps.size > 0)
 
   // What's claimed of `stability.verdicts` and `disagreement.compare` holds for all that could be

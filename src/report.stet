@@ -1,80 +1,25 @@
-// Writes a survey for people to read. Text from a database only gets in through `format_table` or
-// `replace_control_chars`, so it can't forge a line or control the terminal.
-import printf
+// Writes one pair's report.
 import unicode
 import ./disagreement { Comparison }
-import ./formula { Formula }
 import ./hull
 import ./stability { Product, Verdict }
 import ./survey { Survey }
-import ./units { Nanoelectronvolts }
-
-pub const units_note = "Energies are in meV per atom, and percentages are of atoms.\n"
+import ./wording
 
 pub fn text(found: Survey) -> Text {
-  sections = [heading(found), verdicts(found), disagreements(found), unmeasured(found), gaps(found)]
+  sections = [
+    wording.pair_heading(found),
+    verdicts(found),
+    disagreements(found),
+    unmeasured(found),
+    gaps(found),
+  ]
   sections.filter(section => not section.is_empty()).join("\n")
-}
-
-pub fn heading(found: Survey) -> Text {
-  claim if found.is_provisional() { result.ends_with(" (provisional)\n") }
-  claim match found.unmeasured.size {
-    0 => true
-    1 => ends_with_note(result, "; 1 entry not measured", found)
-    else => ends_with_note(result, "; {found.unmeasured.size} entries not measured", found)
-  }
-
-  stable_names = found.comparisons.filter_map(comparison => {
-    verdict = comparison.combined
-    if verdict.is_stable() { verdict.composition().name(found.partner) } else { none }
-  })
-
-  summary: Text = if found.comparisons.is_empty() {
-    "no alloy could be measured"
-  } else if stable_names.is_empty() {
-    "only the pure metals are stable"
-  } else {
-    "stable at {stable_names.join(", ")}"
-  }
-
-  note = unmeasured_note(found.unmeasured.size)
-  "Pt-{found.partner}: {marked(summary + note, found.is_provisional())}\n"
-}
-
-pub fn unmeasured_note(count: Int) -> Text {
-  match count {
-    0 => ""
-    1 => "; 1 entry not measured"
-    else => "; {count} entries not measured"
-  }
-}
-
-// Whether only the provisional mark comes after `note`.
-spec fn ends_with_note(line: Str, note: Str, found: Survey) -> Bool {
-  line.ends_with(note + if found.gaps.is_empty() { "\n" } else { " (provisional)\n" })
-}
-
-pub fn marked(finding: Str, is_provisional: Bool) -> Text {
-  if is_provisional { "{finding} (provisional)" } else { finding }
-}
-
-pub fn verdict_text(verdict: Verdict, found: Survey) -> Text {
-  marked(if verdict.is_stable() { "stable" } else { "unstable" }, found.is_provisional())
 }
 
 // Whether a row of either table gives this verdict.
 spec fn shows(row: [Text], verdict: Verdict, found: Survey) -> Bool {
-  row.size > 4 and says(row[4], verdict, found)
-}
-
-// Whether a cell gives this verdict, with the mark exactly if the pair has a gap.
-pub spec fn says(cell: Str, verdict: Verdict, found: Survey) -> Bool {
-  cell == match (verdict.is_stable(), found.gaps.is_empty()) {
-    (true, true) => "stable"
-    (false, true) => "unstable"
-    (true, false) => "stable (provisional)"
-    (false, false) => "unstable (provisional)"
-  }
+  row.size > 4 and wording.says(row[4], verdict, found)
 }
 
 // Whether the rows under the header give these verdicts, in order, and no others.
@@ -99,15 +44,15 @@ fn verdicts(found: Survey) -> Text {
     rows.push([
       verdict.composition().name(found.partner),
       "{hull.platinum_share(verdict.composition())}",
-      energy_text(verdict.lowest.energy_per_atom()),
-      distance_text(verdict),
-      verdict_text(verdict, found),
+      wording.energy_text(verdict.lowest.energy_per_atom()),
+      wording.distance_text(verdict),
+      wording.verdict_text(verdict, found),
       products_text(verdict, found.partner),
-      source_text(verdict),
+      wording.source_text(verdict),
     ])
   }
 
-  unicode.format_table(rows, [:left, :right, :right, :right]) + units_note
+  unicode.format_table(rows, [:left, :right, :right, :right]) + wording.units_note
 }
 
 fn disagreements(found: Survey) -> Text {
@@ -125,7 +70,7 @@ fn disagreements(found: Survey) -> Text {
   for at, comparison in found.comparisons {
     if not comparison.is_disputed() { continue }
 
-    subject = subject_text(comparison)
+    subject = wording.subject_text(comparison)
     for side, own in comparison.by_method {
       invariant shows_all(
         rows,
@@ -136,10 +81,10 @@ fn disagreements(found: Survey) -> Text {
       rows.push([
         own.composition().name(found.partner),
         subject,
-        energy_text(own.lowest.energy_per_atom()),
-        distance_text(own),
-        verdict_text(own, found),
-        source_text(own),
+        wording.energy_text(own.lowest.energy_per_atom()),
+        wording.distance_text(own),
+        wording.verdict_text(own, found),
+        wording.source_text(own),
       ])
     }
   }
@@ -170,24 +115,7 @@ fn unmeasured(found: Survey) -> Text {
 
 fn gaps(found: Survey) -> Text {
   if found.gaps.is_empty() { return "" }
-  "Couldn't be read:\n" + gap_lines(found).map(line => "{line}\n").join("")
-}
-
-pub fn gap_lines(found: Survey) -> List<Text> {
-  found.gaps.map(gap => printf.replace_control_chars(gap))
-}
-
-// What the methods differ in, if anything.
-pub fn subject_text(comparison: Comparison) -> Text {
-  match comparison.dispute {
-    none => ""
-    some(:verdict) => "verdict"
-    some(:energy(spread)) => "energy, by {difference_text(spread)}"
-  }
-}
-
-pub fn source_text(verdict: Verdict) -> Text {
-  "{verdict.lowest.method.label()} {verdict.lowest.id}"
+  "Couldn't be read:\n" + wording.gap_lines(found).map(line => "{line}\n").join("")
 }
 
 fn products_text(verdict: Verdict, partner: Str) -> Text {
@@ -197,20 +125,4 @@ fn products_text(verdict: Verdict, partner: Str) -> Text {
 
 fn product_text(product: Product, partner: Str) -> Text {
   "{product.share}% {product.composition.name(partner)}"
-}
-
-// Only a stable alloy is shown at 0.0.
-pub fn distance_text(verdict: Verdict) -> Text {
-  separation = verdict.separation else return "0.0"
-  difference_text(separation.distance)
-}
-
-// For a difference that's above zero, which 0.0 would deny.
-fn difference_text(energy: Nanoelectronvolts) -> Text {
-  rounded = units.to_rounded_millielectronvolts(energy)
-  if rounded == 0 { "<0.1" } else { "{rounded}" }
-}
-
-pub fn energy_text(energy: Nanoelectronvolts) -> Text {
-  "{units.to_rounded_millielectronvolts(energy)}"
 }

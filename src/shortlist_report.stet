@@ -2,11 +2,10 @@
 import csv
 import unicode
 import ./hull
-import ./report
 import ./shortlist { Candidate, Criteria }
 import ./stability { Verdict }
 import ./survey { Survey }
-import ./units
+import ./wording
 
 pub fn text(pairs: [Survey], criteria: Criteria) -> Text {
   claim result.starts_with(heading(shortlist.rank(pairs, criteria).size, pairs))
@@ -34,8 +33,8 @@ fn heading(count: Size, pairs: [Survey]) -> Text {
     else => "{count} alloys"
   }
 
-  note = report.unmeasured_note(pairs.sum(pair => pair.unmeasured.size))
-  "Shortlist: {report.marked(summary + note, pairs.any(pair => pair.is_provisional()))}\n"
+  note = wording.unmeasured_note(pairs.sum(pair => pair.unmeasured.size))
+  "Shortlist: {wording.marked(summary + note, pairs.any(pair => pair.is_provisional()))}\n"
 }
 
 fn ranking(listed: [Candidate]) -> Text {
@@ -57,14 +56,14 @@ fn ranking(listed: [Candidate]) -> Text {
       candidate.composition().name(candidate.pair.partner),
       "{hull.platinum_share(candidate.composition())}",
       "{candidate.support.votes_for} of {candidate.support.votes}",
-      report.distance_text(comparison.combined),
-      report.verdict_text(comparison.combined, candidate.pair),
-      report.subject_text(comparison),
+      wording.distance_text(comparison.combined),
+      wording.verdict_text(comparison.combined, candidate.pair),
+      wording.subject_text(comparison),
       each_method_text(candidate),
     ])
   }
 
-  "\n" + unicode.format_table(rows, [:right, :left, :right, :left, :right]) + report.units_note
+  "\n" + unicode.format_table(rows, [:right, :left, :right, :left, :right]) + wording.units_note
 }
 
 // Whether the rows under the header give these alloys' verdicts, in order, and no others.
@@ -74,12 +73,12 @@ spec fn shows_all(rows: [List<Text>], listed: [Candidate]) -> Bool {
 
 // The verdict is in the same column of the table and the CSV.
 spec fn shows(row: [Text], candidate: Candidate) -> Bool {
-  row.size > 5 and report.says(row[5], candidate.comparison.combined, candidate.pair)
+  row.size > 5 and wording.says(row[5], candidate.comparison.combined, candidate.pair)
 }
 
 fn each_method_text(candidate: Candidate) -> Text {
   candidate.comparison.by_method
-    .map(own => "{own.lowest.method.label()} {report.distance_text(own)}")
+    .map(own => "{own.lowest.method.label()} {wording.distance_text(own)}")
     .join(", ")
 }
 
@@ -105,7 +104,7 @@ fn all_notes(pairs: [Survey]) -> List<Note> {
   claim every pair in pairs {
     if lacks_something(pair) {
       any note in result {
-        note.partner == pair.partner and note.line + "\n" == report.heading(pair)
+        note.partner == pair.partner and note.line + "\n" == wording.pair_heading(pair)
       }
     }
   }
@@ -114,8 +113,8 @@ fn all_notes(pairs: [Survey]) -> List<Note> {
   for pair in pairs {
     if not pair.is_incomplete() { continue }
 
-    notes.push(Note { partner: pair.partner, line: report.heading(pair).trim_suffix("\n") })
-    notes.append(report.gap_lines(pair).map(line => Note { partner: pair.partner, line }))
+    notes.push(Note { partner: pair.partner, line: wording.pair_heading(pair).trim_suffix("\n") })
+    notes.append(wording.gap_lines(pair).map(line => Note { partner: pair.partner, line }))
   }
 
   notes
@@ -142,7 +141,7 @@ pub fn csv_text(pairs: [Survey], criteria: Criteria) -> Text {
   var out = csv.Writer.for_programs(',', line_ending: :lf)
   out.write_row(csv_header)
   for at, candidate in shortlist.rank(pairs, criteria) {
-    subject = report.subject_text(candidate.comparison)
+    subject = wording.subject_text(candidate.comparison)
     for own in candidate.comparison.by_method {
       out.write_row(method_row(at + 1, candidate, subject, own, criteria))
     }
@@ -169,20 +168,13 @@ fn method_row(
     candidate.pair.partner,
     candidate.composition().name(candidate.pair.partner),
     "{hull.platinum_share(candidate.composition())}",
-    full_distance_text(candidate.comparison.combined),
-    report.verdict_text(candidate.comparison.combined, candidate.pair),
+    wording.full_distance_text(candidate.comparison.combined),
+    wording.verdict_text(candidate.comparison.combined, candidate.pair),
     subject,
-    as_in_a_table(report.source_text(own)),
-    report.energy_text(own.lowest.energy_per_atom()),
-    full_distance_text(own),
+    wording.as_in_a_table(wording.source_text(own)),
+    wording.energy_text(own.lowest.energy_per_atom()),
+    wording.full_distance_text(own),
     if criteria.is_met_by(own) { "yes" } else { "no" },
     "",
   ]
 }
-
-fn full_distance_text(verdict: Verdict) -> Text {
-  "{units.to_millielectronvolts(verdict.distance())}"
-}
-
-// Replaces control characters and drops direction marks, so that an entry reads as in its report.
-fn as_in_a_table(cell: Str) -> Text { unicode.format_table([[cell]], []).trim_suffix("\n") }

@@ -1,4 +1,5 @@
 import csv
+import ./report
 import ./samples {
   Row, aluminium_a, aluminium_b, listing_of, one_alloy, pure_metals, survey_of, vanadium_a,
   vanadium_b,

@@ -129,6 +129,39 @@ const csv_header: List<Text> = [
   "formation", "own_above_line", "supports", "note",
 ]
 
+data CsvRow {
+  rank: Text = "",
+  metal: Text,
+  alloy: Text = "",
+  percent_pt: Text = "",
+  above_line: Text = "",
+  verdict: Text = "",
+  differs_in: Text = "",
+  entry: Text = "",
+  formation: Text = "",
+  own_above_line: Text = "",
+  supports: Text = "",
+  note: Text = "",
+}
+
+// In the order of `csv_header`.
+fn CsvRow.cells(take self) -> List<Text> {
+  [
+    @rank,
+    @metal,
+    @alloy,
+    @percent_pt,
+    @above_line,
+    @verdict,
+    @differs_in,
+    @entry,
+    @formation,
+    @own_above_line,
+    @supports,
+    @note,
+  ]
+}
+
 pub fn csv_text(pairs: [Survey], criteria: Criteria) -> Text {
   claim last csv.Writer.take_text(_) returned written and written == result
   claim every note in all_notes(pairs) {
@@ -148,7 +181,7 @@ pub fn csv_text(pairs: [Survey], criteria: Criteria) -> Text {
   }
 
   for note in all_notes(pairs) {
-    out.write_row(["", note.partner, "", "", "", "", "", "", "", "", "", note.line])
+    out.write_row(CsvRow { metal: note.partner, note: note.line }.cells())
   }
 
   out.take_text()
@@ -163,18 +196,17 @@ fn method_row(
 ) -> List<Text> {
   claim shows(result, candidate)
 
-  [
-    "{rank}",
-    candidate.pair.partner,
-    candidate.composition().name(candidate.pair.partner),
-    "{hull.platinum_share(candidate.composition())}",
-    wording.full_distance_text(candidate.comparison.combined),
-    wording.verdict_text(candidate.comparison.combined, candidate.pair),
-    subject,
-    wording.as_in_a_table(wording.source_text(own)),
-    wording.energy_text(own.lowest.energy_per_atom()),
-    wording.full_distance_text(own),
-    if criteria.is_met_by(own) { "yes" } else { "no" },
-    "",
-  ]
+  CsvRow {
+    rank: "{rank}",
+    metal: candidate.pair.partner,
+    alloy: candidate.composition().name(candidate.pair.partner),
+    percent_pt: "{hull.platinum_share(candidate.composition())}",
+    above_line: wording.full_distance_text(candidate.comparison.combined),
+    verdict: wording.verdict_text(candidate.comparison.combined, candidate.pair),
+    differs_in: subject,
+    entry: wording.as_in_a_table(wording.source_text(own)),
+    formation: wording.energy_text(own.lowest.energy_per_atom()),
+    own_above_line: wording.full_distance_text(own),
+    supports: if criteria.is_met_by(own) { "yes" } else { "no" },
+  }.cells()
 }

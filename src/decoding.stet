@@ -43,11 +43,11 @@ pub fn Decoded.identity(self) -> Identity {
   }
 }
 
-pub type Fault = field(json.Error) | formula(formula.Problem) | energy_out_of_range
+pub type Fault = field(message: Text) | formula(formula.Problem) | energy_out_of_range
 
-pub fn Fault.message(self) -> Text {
-  match self {
-    :field(problem) => "{problem}"
+pub fn Fault.message(take self) -> Text {
+  match take self {
+    :field(message) => message
     :formula(problem) => problem.message()
     :energy_out_of_range => "the energy isn't within a billion eV of zero"
   }
@@ -64,7 +64,7 @@ pub fn Decoded.entry(self, database: Database, partner: Str) -> Entry {
   // Of several faults, the first here is the one that's given.
   match (parsed(@formula(), partner), self) {
     (:refused(:third_element(symbol)), _) => fail Fault.formula(:third_element(symbol))
-    (_, :damaged(damaged)) => fail Fault.field(damaged.problem)
+    (_, :damaged(damaged)) => fail Fault.field("{damaged.problem}")
     (:refused(problem), :whole(_)) => fail Fault.formula(problem)
     (:cell(cell), :whole(record)) => {
       energy = raw_energy(record.energy) else fail Fault.energy_out_of_range
